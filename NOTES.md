@@ -1,0 +1,26 @@
+# Notes
+
+## Open questions about the spec
+
+- **What does the team do on a late sol?** The spec says only that some sols "must be planned
+  together". At ordinary office hours, late sols come about fifteen in a row, so adding them all to
+  the last plan that was on time would leave most of them uncovered while the staff sat idle. So, as
+  rover teams do, the staff still work a shift on the late data, and it goes up at the first deadline
+  that it can meet. The sols until then belong to the plan before.
+- **How many sols can one plan hold, and how long is a shift?** The spec gives neither, so both are
+  options: 3 sols and 8 hours unless the planner says otherwise.
+- **Can a sol have several passes?** We take one data arrival and one command deadline a sol, both
+  as they are at the team's desk, with any signal delay already counted.
+- **Which sol does the starting instant begin?** Sol 0, the landing sol. It only supplies the first
+  data, so plans and the calendar begin at sol 1.
+
+## Rules that must always hold
+
+1. Times don't drift. However late in the mission, a data arrival or a deadline is less than a
+   minute from the exact time, and on the safe side of it.
+2. No shift starts before its data arrives.
+3. No shift runs outside the permitted hours, even when the clocks change.
+4. Every shift ends by the deadline of its plan's first sol, and no two shifts overlap.
+5. Every sol is in exactly one plan, or is listed as uncovered.
+6. A sol is marked late only if no shift fits between its data and its deadline. Any other sol gets
+   a new plan, made from that data.
