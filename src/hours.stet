@@ -20,6 +20,15 @@ pub fn Period.covers(self, now: TimeOfWeek) -> Bool {
   (now - @start).floor_mod(minutes_per_week) < @minutes
 }
 
+// Returns the minutes until the period next opens or closes.
+pub fn Period.steady_for(self, now: TimeOfWeek) -> Int {
+  claim 1 <= result <= minutes_per_week
+  claim every later in 0..result { @covers((now + later) % minutes_per_week) == @covers(now) }
+
+  since_start = (now - @start).floor_mod(minutes_per_week)
+  if since_start < @minutes { @minutes - since_start } else { minutes_per_week - since_start }
+}
+
 // Permitted hours as a planner writes them, such as "08:00-20:00" or "mon-wed,fri 22:00-06:00".
 // Hours that pass midnight belong to the day on which they begin.
 pub type Hours { written: Text, pub readonly periods: List<Period> }

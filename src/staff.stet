@@ -1,0 +1,107 @@
+// Finds when the staff can work a shift. A minute is permitted if the clock on their wall shows a
+// permitted time during it, which settles what happens on the nights when the clocks change.
+import zone { Zone }
+import ./hours { Period, TimeOfWeek, minutes_per_week }
+import ./mars { Minute }
+
+// Minutes are counted from 1 January 1970, which was a Thursday.
+const epoch_in_week = 3 * 24 * 60
+
+// The years 0 to 9999, which are the ones that have dates and time zones.
+pub const first_minute = -62_167_219_200 / 60
+pub const last_minute = 253_402_300_799 / 60
+pub type DatedMinute = Minute where first_minute <= it <= last_minute
+
+pub type ShiftLength = Int where 1 <= it <= last_minute - first_minute
+
+pub data Staff { periods: List<Period>, zone: Zone, shift_minutes: ShiftLength }
+
+// The minute `end` is the first one after the shift.
+pub data Shift { start: DatedMinute, end: DatedMinute }
+
+pub fn moment(minute: DatedMinute) -> Moment { Moment.from_seconds(minute * 60) }
+
+fn Staff.wall_clock(self, minute: DatedMinute) -> TimeOfWeek {
+  offset = @zone.offset_at(moment(minute)).seconds.floor_div(60)
+  (minute + offset + epoch_in_week).floor_mod(minutes_per_week)
+}
+
+pub spec fn Staff.may_work(self, minute: Int) -> Bool {
+  first_minute <= minute <= last_minute
+    and any period in @periods { period.covers(@wall_clock(minute)) }
+}
+
+// Whether every minute of a shift that starts then is permitted.
+pub spec fn Staff.may_start(self, start: Int) -> Bool {
+  every minute in start..start + @shift_minutes { @may_work(minute) }
+}
+
+// Whether any shift can start at `from` or later, and end by `by`.
+pub spec fn Staff.has_time(self, from: Int, by: Int) -> Bool {
+  any start in from..=by - @shift_minutes { @may_start(start) }
+}
+
+// Returns the first minute at which the clocks may have changed, or else `limit`.
+fn Staff.next_clock_change(self, after: DatedMinute, limit: DatedMinute) -> DatedMinute {
+  require after < limit
+  claim after < result <= limit
+  claim every minute in after..result {
+    @wall_clock(minute) == (@wall_clock(after) + minute - after) % minutes_per_week
+  }
+
+  change = @zone.next_change(moment(after)) else return limit
+  min(change.micros().ceil_div(60_000_000), limit)
+}
+
+// Returns whether `from` is permitted, and a later minute up to which that stays the same.
+fn Staff.stretch(self, from: DatedMinute, limit: DatedMinute) -> (Bool, DatedMinute) {
+  require from < limit
+  claim from < result.1 <= limit
+  claim every minute in from..result.1 { @may_work(minute) == result.0 }
+
+  now = @wall_clock(from)
+  var end = @next_clock_change(from, limit)
+  spec clock_change = end
+  for at, period in @periods {
+    invariant from < end <= clock_change
+    invariant every seen in @periods[..at] { end <= from + seen.steady_for(now) }
+
+    end = min(end, from + period.steady_for(now))
+  }
+
+  prove every minute in from..end {
+    every period in @periods { period.covers(@wall_clock(minute)) == period.covers(now) }
+  }
+
+  (@periods.any(period => period.covers(now)), end)
+}
+
+// Returns the earliest shift that starts at `from` or later, and ends by `by`.
+pub fn Staff.earliest_shift(self, from: DatedMinute, by: DatedMinute) -> Shift? {
+  claim (result is not none) == @has_time(from, by)
+  claim if result is some(shift) {
+    from <= shift.start
+      and shift.end == shift.start + @shift_minutes
+      and shift.end <= by
+      and @may_start(shift.start)
+  }
+
+  claim if result is some(shift) {
+    every start in from..shift.start { not @may_start(start) }
+  }
+
+  var start = from, checked = from
+  while start + @shift_minutes <= by {
+    invariant from <= start <= checked
+    invariant every minute in start..checked { @may_work(minute) }
+    invariant every earlier in from..start { not @may_start(earlier) }
+
+    end = start + @shift_minutes
+    if checked >= end { return Shift { start, end } }
+    (is_permitted, stretch_end) = @stretch(checked, by)
+    if not is_permitted { start = stretch_end }
+    checked = stretch_end
+  }
+
+  none
+}
