@@ -1,5 +1,10 @@
-// Lets tests write Earth times as text.
+// Lets tests write times, staff and missions briefly.
 import time
+import tzdata
+import ./hours { Hours }
+import ./mars { Clock }
+import ./mission { Mission }
+import ./staff { Staff }
 
 pub fn instant(text: Str) -> time.Timestamp {
   time.Timestamp.parse(text) catch _ { panic("a test has a bad timestamp") }
@@ -7,3 +12,23 @@ pub fn instant(text: Str) -> time.Timestamp {
 
 // Takes a time in UTC, such as "2027-01-04 08:00".
 pub fn utc(text: Str) -> Int { instant("{text}:00Z").moment().seconds() / 60 }
+
+pub fn staff_with(written: [Str], shift_hours: Int, zone_name: Str = "UTC") -> Staff {
+  Staff {
+    periods: written.flat_map(text => (Hours.read(text) else panic("bad hours")).periods),
+    zone: tzdata.load(zone_name) else panic("no such zone"),
+    shift_minutes: shift_hours * 60,
+  }
+}
+
+// Its sols last 24 hours and 40 minutes, so a Mars hour is 61 minutes and 40 seconds. Sol 0 begins
+// with Monday 4 January 2027 in UTC.
+pub fn round_mission(data_hour: Int, deadline_hour: Int, take staff: Staff) -> Mission {
+  Mission {
+    clock: Clock(instant("2027-01-04T00:00:00Z"), 88_800),
+    data_time: data_hour * 3600,
+    deadline_time: deadline_hour * 3600,
+    staff,
+    max_plan_sols: 3,
+  }
+}

@@ -22,10 +22,10 @@ pub type Sol = Int where 0 <= it <= 4_000_000
 // A time of day on Mars, in Mars seconds since midnight.
 pub type TimeOfSol = Int where 0 <= it < mars_seconds_per_sol
 
-// In Earth seconds. The lower limit catches a length that was given in hours or minutes.
-type Seconds = Decimal(9)
+pub type EarthSeconds = Decimal(9)
 
-pub type SolLength = Seconds
+// The lower limit catches a length that was given in hours or minutes.
+pub type SolLength = EarthSeconds
   where it >= 86_400, "has to be in seconds, and at least an Earth day (86400)"
 
 type UnixSeconds = Int where -62_167_219_200 <= it <= 253_402_300_799
