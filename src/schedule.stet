@@ -3,7 +3,9 @@
 // A plan's shift needs data that arrived after the previous plan went up. The plan goes up at the
 // first deadline that such a shift can meet, and holds the sols until the next plan does. Those
 // that don't fit in it are uncovered.
-import ./mars { Sol }
+part schedule_rules
+
+import ./mars { MarsTime, Sol, exact_minute }
 import ./mission { Mission, PlannedSol }
 import ./staff { Shift }
 
@@ -16,9 +18,21 @@ pub data Group { first: PlannedSol, last: PlannedSol, plan: Plan? }
 // A plan, and the sol at whose deadline it goes up.
 data Upload { sol: PlannedSol, plan: Plan }
 
+// Returns the sol of the upload, or the first one after the schedule if there's none.
+fn upload_sol(upload: Upload?, through: PlannedSol) -> Int { upload?.sol else through + 1 }
+
 // Returns the first upload in `from..=through` that can be made from the data for `from`, or newer.
 fn next_upload(mission: Mission, from: Int, through: PlannedSol) -> Upload? {
   require from >= 1
+  claim if result is some(upload) {
+    from <= upload.sol <= through
+      and mission.window_opens(from) <= upload.plan.shift.start
+      and upload.plan.shift.end <= mission.window_closes(upload.sol)
+  }
+
+  claim if result is some(upload) { is_workable(mission, upload.sol, upload.plan) }
+  claim if result is some(upload) { is_fresh(mission, upload.sol, upload.plan) }
+  claim every sol in from..upload_sol(result, through) { not mission.has_time_for(sol) }
 
   if from > through { return none }
   earliest =
@@ -37,15 +51,59 @@ fn next_upload(mission: Mission, from: Int, through: PlannedSol) -> Upload? {
 
 // Groups sols 1 to `through`, in order.
 pub fn schedule(mission: Mission, through: PlannedSol) -> List<Group> {
+  claim every sol in 1..=through { times_listed(result, sol) == 1 }
+  claim every group in result {
+    is_sound(mission, group) and skips_only_late_sols(mission, group)
+  }
+
+  claim shifts_are_apart(result)
+
+  // No sol is left uncovered while the plan before it has room.
+  claim every at in 1..result.size {
+    if result[at].plan is none { is_full_plan(mission, result[at - 1]) }
+  }
+
   var groups = List<Group>(), ungrouped = 1
   var next = next_upload(mission, 1, through)
   while next is some(upload) {
+    invariant 1 <= ungrouped <= upload_sol(next, through) <= through + 1
+    invariant every sol in 1..=through {
+      times_listed(groups, sol) == if sol < ungrouped { 1 } else { 0 }
+    }
+
+    invariant if next is some(coming) {
+      is_workable(mission, coming.sol, coming.plan)
+        and is_fresh(mission, coming.sol, coming.plan)
+        and coming.plan.shift.end <= mission.window_closes(coming.sol)
+    }
+
+    invariant every group in groups { is_sound(mission, group) }
+    invariant every group in groups { skips_only_late_sols(mission, group) }
+    invariant every sol in ungrouped..upload_sol(next, through) { not mission.has_time_for(sol) }
+    invariant shifts_are_apart(groups)
+    invariant if next is some(coming) {
+      every group in groups { ends_by(group, coming.plan.shift.start) }
+    }
+
+    invariant every at in 1..groups.size {
+      if groups[at].plan is none { is_full_plan(mission, groups[at - 1]) }
+    }
+
+    invariant if ungrouped < upload_sol(next, through) and groups.last() is some(group) {
+      is_full_plan(mission, group)
+    }
+
     if ungrouped < upload.sol {
       groups.push(Group { first: ungrouped, last: upload.sol - 1, plan: none })
     }
 
     next = next_upload(mission, upload.sol + 1, through)
-    ungrouped = min(next?.sol else through + 1, upload.sol + mission.max_plan_sols)
+    prove if upload.sol < through {
+      mission.window_closes(upload.sol) <= mission.window_opens(upload.sol + 1)
+    }
+
+    prove if next is some(coming) { upload.plan.shift.end <= coming.plan.shift.start }
+    ungrouped = min(upload_sol(next, through), upload.sol + mission.max_plan_sols)
     groups.push(Group { first: upload.sol, last: ungrouped - 1, plan: upload.plan })
   }
 
