@@ -1,4 +1,8 @@
-import ./helpers { round_mission, staff_with, utc }
+import tzdata
+import ./helpers { instant, round_mission, staff_with, utc }
+import ./hours { Period }
+import ./mars { Clock, EarthSeconds }
+import ./staff { Staff }
 
 // Writes the groups as "1 2-3 (4-5)", with uncovered sols in parentheses.
 fn outline(groups: [Group]) -> Text {
@@ -48,4 +52,131 @@ test "if no shift ever fits, every sol is uncovered" {
 
 test "a shift that's longer than a sol never overlaps the next" {
   expect outline(schedule(office("00:00-24:00", 30), 8)) == "(1) 2-3 4-5 6-7 8"
+}
+
+// A small world for the model. Times are coarse, so that ties are common.
+type Hour = Int where 0 <= it < 24
+type Day = Int where 0 <= it < 7
+type Span = Int where 1 <= it <= 24
+type PlanSize = Int where 1 <= it <= 4
+type Sols = Int where 1 <= it <= 12
+
+table Place        | zone_name: Str        | start: Str {
+  greenwich        | "UTC"                 | "2027-01-04T00:00:00Z"
+  spring           | "America/Los_Angeles" | "2027-03-10T05:00:07Z"
+  autumn           | "America/Los_Angeles" | "2027-11-02T17:30:00Z"
+  half_hour_change | "Australia/Lord_Howe" | "2027-03-30T00:00:00Z"
+  skipped_day      | "Pacific/Apia"        | "2011-12-25T00:00:00Z"
+}
+
+table Length | seconds: Int {
+  earth      | 86_400
+  mars       | 88_775
+  round      | 88_800
+  long       | 150_000
+}
+
+data World {
+  place: Place,
+  length: Length,
+  data_hour: Hour,
+  deadline_hour: Hour,
+  opens: Hour,
+  open_hours: Span,
+  days_off: List<Day>,
+  shift_hours: Span,
+  max_plan_sols: PlanSize,
+}
+
+fn World.mission(self) -> Mission {
+  periods = [0, 1, 2, 3, 4, 5, 6]
+    .filter(day => not @days_off.first_items(3).has(day))
+    .map(day => Period { start: (day * 24 + @opens) * 60, minutes: @open_hours * 60 })
+  Mission {
+    clock: Clock(instant(@place.start), EarthSeconds.units(@length.seconds * 1_000_000_000)),
+    data_time: @data_hour * 3600,
+    deadline_time: @deadline_hour * 3600,
+    staff: Staff { ..staff_with([], @shift_hours, @place.zone_name), periods },
+    max_plan_sols: @max_plan_sols,
+  }
+}
+
+// Lives through the mission a minute at a time, and returns each sol's plan and the sol that it
+// went up on. Instants are in 24ths of a second, which makes a Mars hour a whole number.
+fn World.model(self, sols: Int) -> List<(Int, Plan)?> {
+  wall = tzdata.load(@place.zone_name) else panic("no such zone")
+  start = instant(@place.start).moment().seconds() * 24
+  (sol_length, minute_length) = (@length.seconds * 24, 60 * 24)
+  first_arrival = start + @data_hour * @length.seconds
+
+  var shifts = List<Shift>(), worked = 0
+  for minute in start / minute_length..(start + (sols + 1) * sol_length) / minute_length {
+    local = wall.to_local(Moment.from_seconds(minute * 60))
+    day = local.date.weekday() - 1
+    (began, hours_open) = if local.time.hour >= @opens {
+      (day, local.time.hour - @opens)
+    } else {
+      ((day + 6) % 7, local.time.hour + 24 - @opens)
+    }
+
+    is_open = hours_open < @open_hours and not @days_off.first_items(3).has(began)
+    worked = if is_open { worked + 1 } else { 0 }
+    if worked >= @shift_hours * 60 {
+      shifts.push(Shift { start: minute + 1 - @shift_hours * 60, end: minute + 1 })
+    }
+  }
+
+  var result = List<(Int, Plan)?>(), current: (Int, Plan)? = none, waiting_since: Int? = none
+  for sol in 1..=sols {
+    deadline = start + sol * sol_length + @deadline_hour * @length.seconds
+    var arrival = first_arrival
+    while arrival + sol_length < deadline { arrival += sol_length }
+    oldest = waiting_since else arrival
+    waiting_since = oldest
+
+    in_time = shifts.filter(shift => shift.end * minute_length <= deadline)
+    chosen = in_time.first_where(shift => shift.start * minute_length >= arrival)
+      else in_time.first_where(shift => shift.start * minute_length >= oldest)
+    if chosen is some(shift) {
+      data_sol = (shift.start * minute_length - first_arrival) / sol_length
+      current = (sol, Plan { shift, data_sol })
+      waiting_since = none
+    }
+
+    if current is some((first, _)) and sol - first >= @max_plan_sols { current = none }
+    result.push(current)
+  }
+
+  result
+}
+
+fn expect_model(world: World, sols: Int) {
+  var by_sol = List<(Int, Plan)?>()
+  for group in schedule(world.mission(), sols) {
+    expect group.first == by_sol.size + 1 and group.first <= group.last
+    for _ in group.first..=group.last { by_sol.push(group.plan.map(plan => (group.first, plan))) }
+  }
+
+  expect by_sol == world.model(sols)
+}
+
+test "the schedule matches a model that goes a minute at a time" (world: World, sols: Sols) {
+  set_time_limit(120s)
+  expect_model(world, sols)
+}
+
+test "it matches for a whole turn of the clock, by day and by night" {
+  world = World {
+    place: each(Place.all),
+    length: :mars,
+    data_hour: 16,
+    deadline_hour: each(9, 16, 23),
+    opens: each(7, 20),
+    open_hours: 12,
+    days_off: [5, 6],
+    shift_hours: 6,
+    max_plan_sols: 3,
+  }
+
+  expect_model(world, 40)
 }
