@@ -39,7 +39,7 @@ fn mars_text(mission: Mission, minute: DatedMinute) -> Text {
 
 fn sol_table(mission: Mission, sols: Sols, groups: [Group]) -> Text {
   var rows: List<List<Text>> = [
-    ["Sol", "Sol begins", "Its data arrives", "Commands due", "Data", "Plan"],
+    ["Sol", "Sol begins", "Data for it arrives", "Commands due", "Data", "Plan"],
   ]
   for group in groups {
     plan = if group.plan is none { "UNCOVERED" } else { range_text(group.first, group.last) }

@@ -6,7 +6,7 @@ fn office(hours: Str) -> Mission { round_mission(6, 0, staff_with([hours], 8)) }
 test "a weekend that's too long for one plan" {
   mission = Mission { ..office("mon-fri 08:00-20:00"), max_plan_sols: 2 }
   expect text(mission, Sols { first: 5, last: 8 }) == """
-    Sol  Sol begins                Its data arrives          Commands due              Data  Plan
+    Sol  Sol begins                Data for it arrives       Commands due              Data  Plan
       5  Sat 2027-01-09 03:20 UTC  Fri 2027-01-08 08:50 UTC  Sat 2027-01-09 03:20 UTC  ok    5-6
       6  Sun 2027-01-10 04:00 UTC  Sat 2027-01-09 09:30 UTC  Sun 2027-01-10 04:00 UTC  LATE  5-6
       7  Mon 2027-01-11 04:40 UTC  Sun 2027-01-10 10:10 UTC  Mon 2027-01-11 04:40 UTC  LATE  UNCOVERED

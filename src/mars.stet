@@ -17,7 +17,8 @@ const ticks_per_minute = 60 * ticks_per_second
 pub type Minute = Int
 
 // Dates end with the year 9999, and fewer sols than this fit before then.
-pub type Sol = Int where 0 <= it <= 4_000_000
+pub const max_sol = 4_000_000
+pub type Sol = Int where 0 <= it <= max_sol
 
 // A time of day on Mars, in Mars seconds since midnight.
 pub type TimeOfSol = Int where 0 <= it < mars_seconds_per_sol

@@ -1,12 +1,12 @@
 // Works out each sol's window for planning: from the last data arrival before its command deadline,
 // to that deadline. Windows are rounded inward to whole minutes, so they never promise time that
 // isn't there.
-import ./mars { Clock, MarsTime, Minute, Sol, TimeOfSol, exact_minute }
+import ./mars { Clock, MarsTime, Minute, TimeOfSol, exact_minute, max_sol }
 import ./staff { Shift, Staff }
 
 // Sol 0 is the landing, which supplies the first data and has no plan.
-pub type PlannedSol = Sol where it >= 1, "has to be at least 1"
-pub type SolCount = Sol where it >= 1, "has to be at least 1"
+pub type PlannedSol = Int where 1 <= it <= max_sol
+pub type SolCount = Int where 1 <= it <= max_sol
 
 pub data Mission {
   clock: Clock,

@@ -1,0 +1,118 @@
+// The command line, and the checks that turn it into a mission.
+import cli
+import time
+import tzdata
+import zone { Zone }
+import ./calendar { Sols, horizon }
+import ./clock_face
+import ./hours { Hours }
+import ./mars { Clock, MarsTime, SolLength, TimeOfSol }
+import ./mission { Mission, PlannedSol, SolCount }
+import ./staff { DatedMinute, ShiftLength, Staff, first_minute, last_minute, moment }
+
+// Fits Earth planning shifts between a lander's data arrivals and its command deadlines.
+pub data Options {
+  sol_length: SolLength,      // in Earth seconds, such as 88775.244147 for Mars
+  start: time.Timestamp,      // the Mars midnight that begins sol 0, such as 2027-01-04T00:00:00Z
+  data_time: TimeOption,      // the Mars time at which data arrives each sol
+  deadline: TimeOption,       // the Mars time at which each sol's commands are due
+  hours: SomeHours,           // permitted Earth hours, such as 08:00-20:00 or "mon-fri 22:00-06:00"
+  zone: Text = "UTC",         // the staff's time zone, such as America/Los_Angeles
+  shift: ShiftOption = 8h,    // how long it takes to make a plan
+  max_plan: SolCount = 3,     // the most sols that one plan can hold
+  first_sol: PlannedSol = 1,  // the first sol to show
+  sols: SolCount = 37,        // how many sols to show
+}
+
+pub Options is cli.Cli {
+  sol_length as "--sol-length SECONDS",
+  start as "--start INSTANT",
+  data_time as "--data HH:MM",
+  deadline as "--deadline HH:MM",
+  hours as "--hours HOURS",
+  zone as "--zone NAME"
+}
+
+type SomeHours = List<Hours> where it.size > 0, "has to be given at least once"
+
+type ShiftOption = Duration
+  where it >= 1m and it.micros() % 60_000_000 == 0, "has to be a whole number of minutes, from 1m"
+
+pub data TimeOption { seconds: TimeOfSol }
+
+pub TimeOption is Shown {
+  fn text(self) -> Text { clock_face.text(@seconds) }
+}
+
+pub TimeOption is FromText {
+  misfit = "has to be a Mars time from 00:00 to 23:59:59"
+
+  fn read(text: Str) -> TimeOption? {
+    TimeOption { seconds: try TimeOfSol.of(try clock_face.read(text)) }
+  }
+}
+
+pub table Problem | message: LogLine {
+  unknown_zone    | "--zone has to be a time zone's name, such as America/Los_Angeles or UTC"
+  shift_too_long  | "--shift is longer than any calendar"
+  out_of_dates    | "the mission has to fit between 0000-01-02 and 9999-12-30, with --max-plan sols to spare"
+  odd_offset      | "--zone isn't a whole number of minutes from UTC throughout the mission"
+}
+
+pub data Request { mission: Mission, sols: Sols }
+
+pub fn Options.request(self) -> Request {
+  staff = Staff {
+    periods: @hours.flat_map(written => written.periods),
+    zone: tzdata.load(@zone) else fail Problem.unknown_zone,
+    shift_minutes: ShiftLength.of(@shift / 1m) else fail Problem.shift_too_long,
+  }
+
+  mission = Mission {
+    clock: Clock(@start, @sol_length),
+    data_time: @data_time.seconds,
+    deadline_time: @deadline.seconds,
+    staff,
+    max_plan_sols: @max_plan,
+  }
+
+  last = PlannedSol.of(@first_sol + @sols - 1) else fail Problem.out_of_dates
+  sols = Sols { first: @first_sol, last }
+  check_dates(mission, sols)
+  Request { mission, sols }
+}
+
+fn check_dates(mission: Mission, sols: Sols) {
+  begins = mission.clock.minute_at_or_before(MarsTime { sol: 0, time: 0 })
+  ends = mission.window_closes(PlannedSol.of(horizon(mission, sols)) else fail Problem.out_of_dates)
+
+  // A day's margin leaves room for any zone's offset.
+  if begins < first_minute + 24 * 60 or ends > last_minute - 24 * 60 { fail Problem.out_of_dates }
+  if not keeps_whole_minutes(mission.staff.zone, begins, ends) { fail Problem.odd_offset }
+}
+
+// Shifts are in whole minutes of UTC, which have to be whole minutes on the staff's clock too. That
+// has been true everywhere since 1972.
+fn keeps_whole_minutes(place: Zone, from: DatedMinute, to: DatedMinute) -> Bool {
+  var now = moment(from)
+  while now <= moment(to) {
+    if place.offset_at(now).seconds % 60 != 0 or now.seconds() % 60 != 0 { return false }
+    now = place.next_change(now) else break
+  }
+
+  true
+}
+
+// Repeats what the calendar assumes, so that a printed one can be checked.
+pub fn Options.heading(self) -> Text {
+  sol_length = @sol_length.text().without_trailing_zeros()
+  shift = "{@shift / 1h}h{(@shift / 1m % 60).zero_pad(2)}m"
+  hours = @hours.map(written => "{written}").join(" and ")
+  """
+    Sol 0 begins at {@start}, and a sol lasts {sol_length} seconds.
+    On Mars, data arrives at {@data_time}, for commands that are due at the next {@deadline}.
+    On Earth ({@zone}), a shift takes {shift} within {hours}.
+    A plan holds at most {@max_plan.with_noun("sol", "sols")}.
+
+    """
+}
