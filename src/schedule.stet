@@ -56,7 +56,7 @@ pub fn schedule(mission: Mission, through: PlannedSol) -> List<Group> {
     is_sound(mission, group) and skips_only_late_sols(mission, group)
   }
 
-  claim shifts_are_apart(result)
+  claim are_consecutive(result) and shifts_are_apart(result)
 
   // No sol is left uncovered while the plan before it has room.
   claim every at in 1..result.size {
@@ -80,6 +80,7 @@ pub fn schedule(mission: Mission, through: PlannedSol) -> List<Group> {
     invariant every group in groups { is_sound(mission, group) }
     invariant every group in groups { skips_only_late_sols(mission, group) }
     invariant every sol in ungrouped..upload_sol(next, through) { not mission.has_time_for(sol) }
+    invariant are_consecutive(groups) and ungrouped == (groups.last()?.last else 0) + 1
     invariant shifts_are_apart(groups)
     invariant if next is some(coming) {
       every group in groups { ends_by(group, coming.plan.shift.start) }
@@ -104,6 +105,8 @@ pub fn schedule(mission: Mission, through: PlannedSol) -> List<Group> {
 
     prove if next is some(coming) { upload.plan.shift.end <= coming.plan.shift.start }
     ungrouped = min(upload_sol(next, through), upload.sol + mission.max_plan_sols)
+    prove upload.sol < ungrouped and are_consecutive(groups)
+    prove upload.sol == (groups.last()?.last else 0) + 1
     groups.push(Group { first: upload.sol, last: ungrouped - 1, plan: upload.plan })
   }
 

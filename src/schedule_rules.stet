@@ -51,3 +51,9 @@ spec fn shifts_are_apart(groups: [Group]) -> Bool {
 spec fn times_listed(groups: [Group], sol: Int) -> Int {
   groups.count(group => group.first <= sol <= group.last)
 }
+
+spec fn are_consecutive(groups: [Group]) -> Bool {
+  (groups.first()?.first else 1) == 1
+    and (every group in groups { group.first <= group.last })
+    and every at in 1..groups.size { groups[at].first == groups[at - 1].last + 1 }
+}
