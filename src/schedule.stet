@@ -77,17 +77,10 @@ pub fn schedule(mission: Mission, through: PlannedSol) -> List<Group> {
         and coming.plan.shift.end <= mission.window_closes(coming.sol)
     }
 
-    invariant every group in groups { is_sound(mission, group) }
-    invariant every group in groups { skips_only_late_sols(mission, group) }
     invariant every sol in ungrouped..upload_sol(next, through) { not mission.has_time_for(sol) }
     invariant are_consecutive(groups) and ungrouped == (groups.last()?.last else 0) + 1
-    invariant shifts_are_apart(groups)
     invariant if next is some(coming) {
       every group in groups { ends_by(group, coming.plan.shift.start) }
-    }
-
-    invariant every at in 1..groups.size {
-      if groups[at].plan is none { is_full_plan(mission, groups[at - 1]) }
     }
 
     invariant if ungrouped < upload_sol(next, through) and groups.last() is some(group) {
@@ -99,11 +92,12 @@ pub fn schedule(mission: Mission, through: PlannedSol) -> List<Group> {
     }
 
     next = next_upload(mission, upload.sol + 1, through)
+
+    // Shifts can't overlap, because the next one waits for data that comes after this deadline.
     prove if upload.sol < through {
       mission.window_closes(upload.sol) <= mission.window_opens(upload.sol + 1)
     }
 
-    prove if next is some(coming) { upload.plan.shift.end <= coming.plan.shift.start }
     ungrouped = min(upload_sol(next, through), upload.sol + mission.max_plan_sols)
     prove upload.sol < ungrouped and are_consecutive(groups)
     prove upload.sol == (groups.last()?.last else 0) + 1

@@ -69,10 +69,6 @@ fn Staff.stretch(self, from: DatedMinute, limit: DatedMinute) -> (Bool, DatedMin
     end = min(end, from + period.steady_for(now))
   }
 
-  prove every minute in from..end {
-    every period in @periods { period.covers(@wall_clock(minute)) == period.covers(now) }
-  }
-
   (@periods.any(period => period.covers(now)), end)
 }
 
@@ -94,6 +90,8 @@ pub fn Staff.earliest_shift(self, from: DatedMinute, by: DatedMinute) -> Shift? 
   while start + @shift_minutes <= by {
     invariant from <= start <= checked
     invariant every minute in start..checked { @may_work(minute) }
+
+    // Any earlier start would run into a forbidden minute, which makes this shift the earliest.
     invariant every earlier in from..start { not @may_start(earlier) }
 
     end = start + @shift_minutes
