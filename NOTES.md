@@ -24,3 +24,20 @@
 5. Every sol is in exactly one plan, or is listed as uncovered.
 6. A sol is marked late only if no shift fits between its data and its deadline. Any other sol gets
    a new plan, made from that data.
+
+## Other rules that a user would notice
+
+- Data that arrives at the very time of a deadline is for the next deadline.
+- Hours that pass midnight belong to the day on which they begin, and a shift may run on through
+  hours that touch. `08:00-08:00` is refused, since it could mean all day or never.
+- When the clocks change, a minute is permitted if the clock then shows a permitted time. A shift's
+  length is real time, so eight hours don't fit in 22:00-06:00 on the night the clocks go forward.
+- A sol has the same plan whichever sols are shown. A plan is shown whole even if it reaches outside
+  them, but only the uncovered sols among them are listed.
+- "Data from" names the newest data that has arrived when the shift starts.
+- "Sol begins" and the Mars times of shifts are rounded down to a minute.
+- Any option but `--hours` is refused if it's given twice, so that a second pass isn't silently
+  dropped.
+- The mission has to lie between 0000-01-02 and 9999-12-30, up to the last sol that a shown plan could
+  hold. A zone is refused if it's not a whole number of minutes from UTC in that time, which last
+  happened in 1972.
