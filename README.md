@@ -59,8 +59,8 @@ A sol is **late** if no shift fits between the last data arrival before its dead
 deadline. Shifts are unbroken, start on a whole minute and start as early as they can.
 
 1. A sol that isn't late gets a new plan, from that data.
-2. A late sol gets a new plan from older data, if a shift fits between its deadline and any data that
-   has arrived since the last plan was due.
+2. A late sol gets a new plan from older data, if that data arrived after the last plan was due and
+   leaves time for a shift before this sol's deadline.
 3. Otherwise it's planned together with the sols of the last plan, if that has room.
 4. Otherwise it's **uncovered**.
 
