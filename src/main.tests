@@ -56,6 +56,33 @@ test "a calendar with a weekend and late data" with scenarios {
   })
 }
 
+// In UTC, sol 1's data arrives a nanosecond after 16:27, and its commands are due at 10:25:59.7. So
+// an option that's moved at all to the unsafe side changes a minute in the calendar.
+test "options that aren't round reach the calendar whole" with scenarios {
+  with_tool(() => {
+    times = "--start 2027-01-04T05:30:01.500000001+05:30 --data 16:00:18 --deadline 09:30:08"
+    staff = "--shift 7h31m --hours 21:57-06:00 --zone Asia/Kolkata"
+    expect solshift("--sol-length 88800 {times} {staff} --sols 1") == CommandResult {
+      stdout: """
+        Sol 0 begins at 2027-01-04T00:00:01.500000001Z, and a sol lasts 88800 seconds.
+        On Mars, data arrives at 16:00:18, for commands that are due at the next 09:30:08.
+        On Earth (Asia/Kolkata), a shift takes 7h31m within 21:57-06:00.
+        A plan holds at most 3 sols.
+
+        Sol  Sol begins                Data for it arrives       Commands due              Data  Plan
+          1  Tue 2027-01-05 06:10 IST  Mon 2027-01-04 21:58 IST  Tue 2027-01-05 15:55 IST  ok    1-2
+
+        Plan  Data from  Shift starts              Shift ends                On Mars
+        1-2   sol 0      Mon 2027-01-04 21:58 IST  Tue 2027-01-05 05:29 IST  sol 0 16:01 to sol 0 23:20
+
+        Planned together: 1-2
+        Uncovered: none
+
+        """,
+    }
+  })
+}
+
 test "several --hours add up" with scenarios {
   with_tool(() => {
     expect solshift("--hours 16:00-22:00 --sols 1").stdout.ends_with("Uncovered: 1\n")
@@ -94,6 +121,23 @@ test "mistaken options are refused" with scenarios {
     expect run_command(
       "--sol-length 88800 --start 2027-01-04T00:00:00Z --data 1:00 --deadline 0:00"
     ) == refused("--hours: has to be given at least once")
+  })
+}
+
+test "any option but --hours is refused if it's given twice" with scenarios {
+  (name, value) = each(
+    ("sol-length", "88800"),
+    ("start", "2027-01-04T00:00:00Z"),
+    ("data", "16:00"),
+    ("deadline", "09:30"),
+    ("zone", "UTC"),
+    ("shift", "8h"),
+    ("max-plan", "3"),
+    ("first-sol", "1"),
+    ("sols", "1"),
+  )
+  with_tool(() => {
+    expect solshift("--{name} {value} --{name} {value}") == refused("--{name} was given twice")
   })
 }
 

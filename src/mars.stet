@@ -38,6 +38,8 @@ pub type Clock { start_seconds: UnixSeconds, start_nanoseconds: Nanoseconds, sol
 
 // `start` is the midnight on Mars at which sol 0 begins.
 pub fn Clock.new(start: time.Timestamp, sol_length: SolLength) -> Clock {
+  claim result.is_set_to(start, sol_length)
+
   (start_seconds, start_nanoseconds) = start.to_parts()
   Clock { start_seconds, start_nanoseconds, sol_length }
 }
@@ -46,6 +48,16 @@ pub fn Clock.new(start: time.Timestamp, sol_length: SolLength) -> Clock {
 pub spec fn Clock.exact(self, at: MarsTime) -> Int {
   start = (@start_seconds * 1_000_000_000 + @start_nanoseconds) * 86_400
   start + at.sol * @sol_length.units * 86_400 + at.time * @sol_length.units
+}
+
+// Whether every Mars time is worked out from all the digits of this start and this length.
+pub spec fn Clock.is_set_to(self, start: time.Timestamp, sol_length: SolLength) -> Bool {
+  (seconds, nanoseconds) = start.to_parts()
+  every at: MarsTime {
+    @exact(at)
+      == (seconds * 1_000_000_000 + nanoseconds) * 86_400
+        + (at.sol * 86_400 + at.time) * sol_length.units
+  }
 }
 
 // An Earth minute, in ticks since 1970.

@@ -61,7 +61,23 @@ pub table Problem | message: LogLine {
 
 pub data Request { mission: Mission, sols: Sols }
 
+// Whether the mission is the one that these options describe, with nothing rounded or left out.
+spec fn Options.describe(self, mission: Mission) -> Bool {
+  mission.clock.is_set_to(@start, @sol_length)
+    and mission.data_time == @data_time.seconds
+    and mission.deadline_time == @deadline.seconds
+    and mission.staff.shift_minutes * 60_000_000 == @shift.micros()
+    and mission.staff.periods == @hours.flat_map(written => written.periods)
+    and identical(tzdata.load(@zone), some(mission.staff.zone))
+    and mission.max_plan_sols == @max_plan
+}
+
 pub fn Options.request(self) -> Request {
+  claim if succeeds { @describe(result.mission) }
+  claim if succeeds {
+    result.sols.first == @first_sol and result.sols.last - result.sols.first + 1 == @sols
+  }
+
   staff = Staff {
     periods: @hours.flat_map(written => written.periods),
     zone: tzdata.load(@zone) else fail Problem.unknown_zone,
