@@ -12,7 +12,8 @@
 - **Can a sol have several passes?** We take one data arrival and one command deadline a sol, both
   as they are at the team's desk, with any signal delay already counted.
 - **Which sol does the starting instant begin?** Sol 0, the landing sol. It only supplies the first
-  data, so plans and the calendar begin at sol 1.
+  data, so plans and the calendar begin at sol 1. Nothing is due on sol 0, so the first plan may use
+  its data even if `--data` is earlier in the sol than `--deadline`.
 
 ## Rules that must always hold
 

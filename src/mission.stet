@@ -1,7 +1,7 @@
 // Works out each sol's window for planning: from the last data arrival before its command deadline,
 // to that deadline. Windows are rounded inward to whole minutes, so they never promise time that
 // isn't there.
-import ./mars { Clock, MarsTime, Minute, TimeOfSol, exact_minute, max_sol }
+import ./mars { Clock, MarsTime, Minute, Sol, TimeOfSol, exact_minute, max_sol }
 import ./staff { Shift, Staff }
 
 // Sol 0 is the landing, which supplies the first data and has no plan.
@@ -31,10 +31,18 @@ pub fn Mission.deadline_for(self, sol: PlannedSol) -> MarsTime {
   MarsTime { sol, time: @deadline_time }
 }
 
+// Returns the first whole minute at which the staff have the data of this sol.
+pub fn Mission.data_arrives(self, data_sol: Sol) -> Minute {
+  spec arrival = @clock.exact(MarsTime { sol: data_sol, time: @data_time })
+  claim exact_minute(result - 1) < arrival <= exact_minute(result)
+
+  @clock.minute_at_or_after(MarsTime { sol: data_sol, time: @data_time })
+}
+
 pub fn Mission.window_opens(self, sol: PlannedSol) -> Minute {
   claim exact_minute(result - 1) < @clock.exact(@data_for(sol)) <= exact_minute(result)
 
-  @clock.minute_at_or_after(@data_for(sol))
+  @data_arrives(@data_for(sol).sol)
 }
 
 pub fn Mission.window_closes(self, sol: PlannedSol) -> Minute {

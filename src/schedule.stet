@@ -21,12 +21,19 @@ data Upload { sol: PlannedSol, plan: Plan }
 // Returns the sol of the upload, or the first one after the schedule if there's none.
 fn upload_sol(upload: Upload?, through: PlannedSol) -> Int { upload?.sol else through + 1 }
 
-// Returns the first upload in `from..=through` that can be made from the data for `from`, or newer.
+// Returns the sol of the oldest data that's new to a plan for `from` or later. No plan goes up on
+// sol 0, so its data is new to the first plan, whatever the time at which it arrives.
+fn oldest_new_data(mission: Mission, from: PlannedSol) -> Sol {
+  if from == 1 { 0 } else { mission.data_for(from).sol }
+}
+
+// Returns the first upload in `from..=through` that can be made from new data. The last one was on
+// the sol before `from`, unless that's sol 0.
 fn next_upload(mission: Mission, from: Int, through: PlannedSol) -> Upload? {
   require from >= 1
   claim if result is some(upload) {
     from <= upload.sol <= through
-      and mission.window_opens(from) <= upload.plan.shift.start
+      and mission.data_arrives(oldest_new_data(mission, from)) <= upload.plan.shift.start
       and upload.plan.shift.end <= mission.window_closes(upload.sol)
   }
 
@@ -35,8 +42,8 @@ fn next_upload(mission: Mission, from: Int, through: PlannedSol) -> Upload? {
   claim every sol in from..upload_sol(result, through) { not mission.has_time_for(sol) }
 
   if from > through { return none }
-  earliest =
-    try mission.staff.earliest_shift(mission.window_opens(from), mission.window_closes(through))
+  opens = mission.data_arrives(oldest_new_data(mission, from))
+  earliest = try mission.staff.earliest_shift(opens, mission.window_closes(through))
 
   var sol = from
   while mission.window_closes(sol) < earliest.end { sol += 1 }
@@ -44,9 +51,9 @@ fn next_upload(mission: Mission, from: Int, through: PlannedSol) -> Upload? {
   // If the sol's own data comes in time, it's worth waiting for.
   shift = mission.on_time_shift(sol) else earliest
 
-  var newest = sol
-  while mission.window_opens(newest) > shift.start { newest -= 1 }
-  Upload { sol, plan: Plan { shift, data_sol: mission.data_for(newest).sol } }
+  var data_sol = mission.data_for(sol).sol
+  while mission.data_arrives(data_sol) > shift.start { data_sol -= 1 }
+  Upload { sol, plan: Plan { shift, data_sol } }
 }
 
 // Groups sols 1 to `through`, in order.

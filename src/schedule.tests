@@ -46,6 +46,14 @@ test "sols before the first shift are uncovered, and that shift has the newest d
   expect groups[1].plan?.data_sol == 3
 }
 
+test "the landing sol's data is used, even if it comes before that sol's deadline time" {
+  // Six Mars hours never leave time for a shift, so each plan is from the sol before.
+  groups = schedule(round_mission(14, 20, staff_with(["07:00-20:00"], 8)), 4)
+  expect outline(groups) == "1-2 3-4"
+  shift = Shift { start: utc("2027-01-05 07:00"), end: utc("2027-01-05 15:00") }
+  expect groups[0].plan == Plan { shift, data_sol: 0 }
+}
+
 test "if no shift ever fits, every sol is uncovered" {
   expect outline(schedule(office("08:00-20:00", 13), 100)) == "(1-100)"
 }
@@ -126,7 +134,9 @@ fn World.model(self, sols: Int) -> List<(Int, Plan)?> {
     }
   }
 
-  var result = List<(Int, Plan)?>(), current: (Int, Plan)? = none, waiting_since: Int? = none
+  var result = List<(Int, Plan)?>()
+  var current: (Int, Plan)? = none
+  var waiting_since: Int? = first_arrival
   for sol in 1..=sols {
     deadline = start + sol * sol_length + @deadline_hour * @length.seconds
     var arrival = first_arrival
