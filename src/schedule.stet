@@ -3,9 +3,9 @@
 // A plan's shift needs data that arrived after the previous plan went up. The plan goes up at the
 // first deadline that such a shift can meet, and holds the sols until the next plan does. Those
 // that don't fit in it are uncovered.
-part schedule_rules
+part schedule_rules, schedule_proofs
 
-import ./mars { MarsTime, Sol, exact_minute }
+import ./mars { MarsTime, Sol, exact_minute, max_sol }
 import ./mission { Mission, PlannedSol }
 import ./staff { Shift }
 
@@ -30,18 +30,20 @@ fn oldest_new_data(mission: Mission, from: PlannedSol) -> Sol {
 // Returns the first upload in `from..=through` that can be made from new data. The last one was on
 // the sol before `from`, unless that's sol 0.
 fn next_upload(mission: Mission, from: Int, through: PlannedSol) -> Upload? {
-  require from >= 1
+  require 1 <= from <= through + 1
   claim if result is some(upload) {
     from <= upload.sol <= through
       and mission.data_arrives(oldest_new_data(mission, from)) <= upload.plan.shift.start
       and upload.plan.shift.end <= mission.window_closes(upload.sol)
   }
 
-  claim if result is some(upload) { is_workable(mission, upload.sol, upload.plan) }
-  claim if result is some(upload) { is_fresh(mission, upload.sol, upload.plan) }
+  claim if result is some(upload) { is_best_plan(mission, from - 1, upload.sol, upload.plan) }
+  claim every sol in from..upload_sol(result, through) { not can_plan(mission, from - 1, sol) }
   claim every sol in from..upload_sol(result, through) { not mission.has_time_for(sol) }
 
   if from > through { return none }
+  proof new_data_begins(mission, from)
+  proof possible_plans_are_searched(mission, from, through)
   opens = mission.data_arrives(oldest_new_data(mission, from))
   earliest = try mission.staff.earliest_shift(opens, mission.window_closes(through))
 
@@ -63,7 +65,9 @@ pub fn schedule(mission: Mission, through: PlannedSol) -> List<Group> {
     is_sound(mission, group) and skips_only_late_sols(mission, group)
   }
 
+  claim every group in result { holds_its_own_sols(mission, group) }
   claim are_consecutive(result) and shifts_are_apart(result)
+  claim no_plan_is_stale(mission, result)
 
   // No sol is left uncovered while the plan before it has room.
   claim every at in 1..result.size {
@@ -72,6 +76,8 @@ pub fn schedule(mission: Mission, through: PlannedSol) -> List<Group> {
 
   var groups = List<Group>(), ungrouped = 1
   var next = next_upload(mission, 1, through)
+  spec var previous = 0
+  proof no_upload_between(mission, 0, upload_sol(next, through))
   while next is some(upload) {
     invariant 1 <= ungrouped <= upload_sol(next, through) <= through + 1
     invariant every sol in 1..=through {
@@ -79,8 +85,7 @@ pub fn schedule(mission: Mission, through: PlannedSol) -> List<Group> {
     }
 
     invariant if next is some(coming) {
-      is_workable(mission, coming.sol, coming.plan)
-        and is_fresh(mission, coming.sol, coming.plan)
+      is_best_plan(mission, previous, coming.sol, coming.plan)
         and coming.plan.shift.end <= mission.window_closes(coming.sol)
     }
 
@@ -94,11 +99,29 @@ pub fn schedule(mission: Mission, through: PlannedSol) -> List<Group> {
       is_full_plan(mission, group)
     }
 
+    invariant 0 <= previous < ungrouped
+    invariant every sol in previous..upload_sol(next, through) {
+      last_upload(mission, sol) == previous
+    }
+
+    invariant every sol in ungrouped..upload_sol(next, through) { plan_for(mission, sol) is none }
+    invariant every group in groups { holds_its_own_sols(mission, group) }
+    invariant every group in groups { is_sound(mission, group) }
+    invariant every group in groups {
+      if group.plan is not none { group.first <= previous }
+    }
+
+    invariant no_plan_is_stale(mission, groups)
+
+    prove last_upload(mission, upload.sol - 1) == previous
+    prove can_plan(mission, previous, upload.sol)
+    prove last_upload(mission, upload.sol) == upload.sol
     if ungrouped < upload.sol {
       groups.push(Group { first: ungrouped, last: upload.sol - 1, plan: none })
     }
 
     next = next_upload(mission, upload.sol + 1, through)
+    proof no_upload_between(mission, upload.sol, upload_sol(next, through))
 
     // Shifts can't overlap, because the next one waits for data that comes after this deadline.
     prove if upload.sol < through {
@@ -109,6 +132,7 @@ pub fn schedule(mission: Mission, through: PlannedSol) -> List<Group> {
     prove upload.sol < ungrouped and are_consecutive(groups)
     prove upload.sol == (groups.last()?.last else 0) + 1
     groups.push(Group { first: upload.sol, last: ungrouped - 1, plan: upload.plan })
+    spec previous = upload.sol
   }
 
   if ungrouped <= through {

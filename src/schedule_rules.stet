@@ -1,15 +1,54 @@
 // The terms in which the schedule's claims are stated. None of this runs.
 part of schedule
 
-// Whether the staff can really make this plan for this sol's deadline. It goes by the exact
-// instants, and not by the rounded windows that the code uses.
+// The rules go by these exact instants, and not by the rounded windows that the code uses.
+spec fn arrival(mission: Mission, data_sol: Sol) -> Int {
+  mission.clock.exact(MarsTime { sol: data_sol, time: mission.data_time })
+}
+
+spec fn deadline(mission: Mission, sol: Sol) -> Int {
+  mission.clock.exact(MarsTime { sol, time: mission.deadline_time })
+}
+
+// Whether the staff can really make this plan for this sol's deadline.
 spec fn is_workable(mission: Mission, sol: PlannedSol, plan: Plan) -> Bool {
-  arrival = mission.clock.exact(MarsTime { sol: plan.data_sol, time: mission.data_time })
-  deadline = mission.clock.exact(MarsTime { sol, time: mission.deadline_time })
-  arrival <= exact_minute(plan.shift.start)
-    and exact_minute(plan.shift.end) <= deadline
+  arrival(mission, plan.data_sol) <= exact_minute(plan.shift.start)
+    and exact_minute(plan.shift.end) <= deadline(mission, sol)
     and plan.shift.end - plan.shift.start == mission.staff.shift_minutes
     and every minute in plan.shift.start..plan.shift.end { mission.staff.may_work(minute) }
+}
+
+// Whether no later data has arrived when the shift starts.
+spec fn names_newest_data(mission: Mission, plan: Plan) -> Bool {
+  every later: Sol {
+    if later > plan.data_sol { exact_minute(plan.shift.start) < arrival(mission, later) }
+  }
+}
+
+// Whether this data wasn't there yet when the last plan was due. `previous` is that plan's first
+// sol, or 0 if there has been no plan.
+spec fn is_new(mission: Mission, previous: Sol, data_sol: Sol) -> Bool {
+  previous == 0 or deadline(mission, previous) <= arrival(mission, data_sol)
+}
+
+spec fn is_possible(mission: Mission, previous: Sol, sol: PlannedSol, plan: Plan) -> Bool {
+  is_workable(mission, sol, plan) and is_new(mission, previous, plan.data_sol)
+}
+
+// Whether any plan at all could be made from new data, in time for this sol.
+spec fn can_plan(mission: Mission, previous: Sol, sol: PlannedSol) -> Bool {
+  any plan: Plan { is_possible(mission, previous, sol, plan) }
+}
+
+// The last sol up to this one on which a plan goes up, if each sol gets a plan whenever it can.
+// It's 0 before the first plan. It doesn't depend on how far the schedule runs, or which sols are
+// shown.
+spec fn last_upload(mission: Mission, sol: Sol) -> Sol {
+  claim result <= sol
+
+  if sol == 0 { return 0 }
+  previous = last_upload(mission, sol - 1)
+  if can_plan(mission, previous, sol) { sol } else { previous }
 }
 
 // Whether the plan has its sol's own data, if that comes in time.
@@ -17,11 +56,42 @@ spec fn is_fresh(mission: Mission, sol: PlannedSol, plan: Plan) -> Bool {
   not mission.has_time_for(sol) or plan.data_sol == mission.data_for(sol).sol
 }
 
+// Whether this is the plan that the rules give this sol: a possible one, with the sol's own data if
+// that comes in time, whose shift starts as early as any such plan's, and which names its data
+// truly.
+spec fn is_best_plan(mission: Mission, previous: Sol, sol: PlannedSol, plan: Plan) -> Bool {
+  is_possible(mission, previous, sol, plan)
+    and is_fresh(mission, sol, plan)
+    and names_newest_data(mission, plan)
+    and every other: Plan {
+      if is_possible(mission, previous, sol, other) and is_fresh(mission, sol, other) {
+        plan.shift.start <= other.shift.start
+      }
+    }
+}
+
 spec fn is_sound(mission: Mission, group: Group) -> Bool {
   plan = group.plan else return true
-  is_workable(mission, group.first, plan)
-    and is_fresh(mission, group.first, plan)
+  is_best_plan(mission, last_upload(mission, group.first - 1), group.first, plan)
     and group.last - group.first < mission.max_plan_sols
+}
+
+// The first sol of the plan that holds this sol. It's none if the sol has to be uncovered, because
+// no new plan can be made for it, and the last one is full or there has been none.
+spec fn plan_for(mission: Mission, sol: Sol) -> Sol? {
+  first = last_upload(mission, sol)
+  if first > 0 and sol - first < mission.max_plan_sols { first } else { none }
+}
+
+// Whether the group's sols are in the plan that they belong to, or are uncovered only of necessity.
+spec fn holds_its_own_sols(mission: Mission, group: Group) -> Bool {
+  every sol in group.first..=group.last {
+    if group.plan is none {
+      plan_for(mission, sol) is none
+    } else {
+      plan_for(mission, sol) == group.first
+    }
+  }
 }
 
 // Whether each sol that goes without a shift of its own is late.
@@ -44,6 +114,17 @@ spec fn shifts_are_apart(groups: [Group]) -> Bool {
   every later in 0..groups.size {
     every earlier in 0..later {
       if groups[later].plan is some(plan) { ends_by(groups[earlier], plan.shift.start) }
+    }
+  }
+}
+
+// Whether no plan is made from data that was already there when an earlier plan was due.
+spec fn no_plan_is_stale(mission: Mission, groups: [Group]) -> Bool {
+  every later in 0..groups.size {
+    every earlier in 0..later {
+      if groups[later].plan is some(plan) and groups[earlier].plan is not none {
+        deadline(mission, groups[earlier].first) <= arrival(mission, plan.data_sol)
+      }
     }
   }
 }
