@@ -1,95 +1,112 @@
-// Picks out the sols that the planner asked to see, and lays them out in Earth and Mars time.
-import unicode
-import ./clock_face
-import ./mars { MarsTime }
+// Picks out of the schedule all that's printed about the sols that the planner asked to see.
+part calendar_rules
+
+import ./mars { MarsTime, Minute, exact_minute, max_sol }
 import ./mission { Mission, PlannedSol }
-import ./schedule { Group, schedule }
-import ./staff { DatedMinute, moment }
+import ./schedule { Group, Plan, is_best_plan, last_upload, plan_for, schedule }
 
 pub data Sols { first: PlannedSol, last: PlannedSol } where first <= last
+
+// `plan` is the sols of the plan that holds this one, or none if it's uncovered.
+pub data Row {
+  sol: PlannedSol,
+  begins: Minute,
+  data_arrives: Minute,
+  commands_due: Minute,
+  is_late: Bool,
+  plan: Sols?,
+}
+
+pub data ListedPlan { sols: Sols, plan: Plan }
+
+// Choose what's shown here, where the claims cover it, and not while laying it out.
+pub data Calendar {
+  rows: List<Row>,
+  plans: List<ListedPlan>,
+  together: List<Sols>,
+  uncovered: List<Sols>,
+}
 
 // The last sol that a plan for these sols could hold.
 pub fn horizon(mission: Mission, sols: Sols) -> Int { sols.last + mission.max_plan_sols - 1 }
 
-// Returns the groups that hold any of these sols. The schedule runs from sol 1 to the horizon, so a
-// sol has the same plan whichever sols are shown, and no plan is cut short at either end.
-fn groups_to_show(mission: Mission, sols: Sols) -> List<Group> {
-  schedule(mission, horizon(mission, sols))
-    .filter(group => group.first <= sols.last and sols.first <= group.last)
+fn Row.new(mission: Mission, sol: PlannedSol, plan: Sols?) -> Row {
+  claim result.sol == sol and result.plan == plan and is_true_row(mission, result)
+
+  Row {
+    sol,
+    begins: mission.clock.minute_at_or_before(MarsTime { sol, time: 0 }),
+    data_arrives: mission.window_opens(sol),
+    commands_due: mission.window_closes(sol),
+    is_late: mission.is_late(sol),
+    plan,
+  }
 }
 
-// Returns the part of a group that's shown.
-fn Sols.shared_with(self, group: Group) -> Sols {
-  Sols { first: max(@first, group.first), last: min(@last, group.last) }
-}
+// The schedule runs from sol 1 to the horizon, so a sol has the same plan whichever sols are shown,
+// and no plan is cut short at either end.
+pub fn Calendar.new(mission: Mission, sols: Sols) -> Calendar {
+  claim every sol in sols.first..=sols.last {
+    times_listed(result.plans, result.uncovered, sol) == 1
+  }
 
-fn range_text(first: Int, last: Int) -> Text {
-  if first == last { "{first}" } else { "{first}-{last}" }
-}
+  claim every listed in result.plans { is_whole_plan(mission, listed) and listed.sols.meet(sols) }
+  claim every run in result.uncovered { is_uncovered(mission, run) and run.are_among(sols) }
+  claim are_in_order(result.plans)
 
-// The zone's abbreviation tells apart the times that come twice when the clocks go back.
-fn earth_text(mission: Mission, minute: DatedMinute) -> Text {
-  mission.staff.zone.format("%a %F %H:%M %Z", moment(minute))
-}
+  claim result.rows.size == sols.last - sols.first + 1
+  claim every at, row in result.rows {
+    row.sol == sols.first + at and is_true_row(mission, row) and names_its_plan(mission, row)
+  }
 
-fn mars_text(mission: Mission, minute: DatedMinute) -> Text {
-  at = mission.clock.mars_time(minute)
-  "sol {at.sol} {clock_face.text(at.time.round_down(60))}"
-}
+  claim result.together
+    == result.plans.map(listed => listed.sols).filter(held => held.first != held.last)
 
-fn sol_table(mission: Mission, sols: Sols, groups: [Group]) -> Text {
-  var rows: List<List<Text>> = [
-    ["Sol", "Sol begins", "Data for it arrives", "Commands due", "Data", "Plan"],
-  ]
-  for group in groups {
-    plan = if group.plan is none { "UNCOVERED" } else { range_text(group.first, group.last) }
-    shown = sols.shared_with(group)
-    for sol in shown.first..=shown.last {
-      rows.push([
-        "{sol}",
-        earth_text(mission, mission.clock.minute_at_or_before(MarsTime { sol, time: 0 })),
-        earth_text(mission, mission.window_opens(sol)),
-        earth_text(mission, mission.window_closes(sol)),
-        if mission.is_late(sol) { "LATE" } else { "ok" },
-        plan,
-      ])
+  var rows = List<Row>(), plans = List<ListedPlan>(), uncovered = List<Sols>()
+  groups = schedule(mission, horizon(mission, sols))
+  prove sols_in(groups) >= sols.last
+  for at, group in groups {
+    invariant rows.size
+      == min(max(sols_in(groups[..at]), sols.first - 1), sols.last) - (sols.first - 1)
+    invariant every sol in sols.first..=sols.last {
+      times_listed(plans, uncovered, sol) == if sol <= sols_in(groups[..at]) { 1 } else { 0 }
+    }
+
+    invariant every listed in plans { is_whole_plan(mission, listed) and listed.sols.meet(sols) }
+    invariant every run in uncovered { is_uncovered(mission, run) and run.are_among(sols) }
+    invariant every index, row in rows {
+      row.sol == sols.first + index and is_true_row(mission, row) and names_its_plan(mission, row)
+    }
+
+    invariant are_in_order(plans)
+    invariant every listed in plans { listed.sols.last <= sols_in(groups[..at]) }
+    invariant every listed in plans {
+      every later in at..groups.size {
+        if groups[later].plan is some(plan) { listed.plan.shift.end <= plan.shift.start }
+      }
+    }
+
+    if group.last < sols.first or sols.last < group.first { continue }
+    whole = Sols { first: group.first, last: group.last }
+    shown = Sols { first: max(sols.first, group.first), last: min(sols.last, group.last) }
+    if group.plan is some(plan) {
+      prove holds_just(mission, whole)
+      plans.push(ListedPlan { sols: whole, plan })
+    } else {
+      uncovered.push(shown)
+    }
+
+    held = group.plan.map(_ => whole)
+    for sol in shown.first..shown.last + 1 {
+      invariant rows.size == sol - sols.first
+      invariant every index, row in rows {
+        row.sol == sols.first + index and is_true_row(mission, row) and names_its_plan(mission, row)
+      }
+
+      rows.push(Row(mission, sol, held))
     }
   }
 
-  unicode.format_table(rows, [:right])
-}
-
-fn plan_table(mission: Mission, groups: [Group]) -> Text {
-  var rows: List<List<Text>> = [["Plan", "Data from", "Shift starts", "Shift ends", "On Mars"]]
-  for group in groups {
-    plan = group.plan else continue
-    rows.push([
-      range_text(group.first, group.last),
-      "sol {plan.data_sol}",
-      earth_text(mission, plan.shift.start),
-      earth_text(mission, plan.shift.end),
-      "{mars_text(mission, plan.shift.start)} to {mars_text(mission, plan.shift.end)}",
-    ])
-  }
-
-  if rows.size == 1 { "No plan holds any of these sols.\n" } else { unicode.format_table(rows, []) }
-}
-
-fn list_text(ranges: [Sols]) -> Text {
-  if ranges.is_empty() { return "none" }
-  ranges.map(range => range_text(range.first, range.last)).join(", ")
-}
-
-fn summary(sols: Sols, groups: [Group]) -> Text {
-  together = groups
-    .filter(group => group.plan is not none and group.first < group.last)
-    .map(group => Sols { first: group.first, last: group.last })
-  uncovered = groups.filter(group => group.plan is none).map(group => sols.shared_with(group))
-  "Planned together: {list_text(together)}\nUncovered: {list_text(uncovered)}\n"
-}
-
-// Every time from sol 0 to the horizon has to have a date.
-pub fn text(mission: Mission, sols: Sols) -> Text {
-  groups = groups_to_show(mission, sols)
-  [sol_table(mission, sols, groups), plan_table(mission, groups), summary(sols, groups)].join("\n")
+  together = plans.map(listed => listed.sols).filter(held => held.first < held.last)
+  Calendar { rows, plans, together, uncovered }
 }

@@ -1,7 +1,8 @@
 // Prints a calendar of Earth planning shifts for a lander that keeps Mars time.
 import cli
 import io
-import ./calendar
+import ./calendar { Calendar }
+import ./layout
 import ./options { Options }
 
 fn main() -> u8 {
@@ -12,7 +13,7 @@ fn main() -> u8 {
 
   io.with_stdout(add => {
     add("{given.heading()}\n")
-    add(calendar.text(request.mission, request.sols))
+    add(layout.text(request.mission, Calendar(request.mission, request.sols)))
   }) catch e {
     return io.report(1, "solshift: the calendar is incomplete: {e}")
   }

@@ -67,6 +67,7 @@ pub fn schedule(mission: Mission, through: PlannedSol) -> List<Group> {
 
   claim every group in result { holds_its_own_sols(mission, group) }
   claim are_consecutive(result) and shifts_are_apart(result)
+  claim result.last()?.last == through
   claim no_plan_is_stale(mission, result)
 
   // No sol is left uncovered while the plan before it has room.

@@ -43,7 +43,7 @@ spec fn can_plan(mission: Mission, previous: Sol, sol: PlannedSol) -> Bool {
 // The last sol up to this one on which a plan goes up, if each sol gets a plan whenever it can.
 // It's 0 before the first plan. It doesn't depend on how far the schedule runs, or which sols are
 // shown.
-spec fn last_upload(mission: Mission, sol: Sol) -> Sol {
+pub spec fn last_upload(mission: Mission, sol: Sol) -> Sol {
   claim result <= sol
 
   if sol == 0 { return 0 }
@@ -59,7 +59,7 @@ spec fn is_fresh(mission: Mission, sol: PlannedSol, plan: Plan) -> Bool {
 // Whether this is the plan that the rules give this sol: a possible one, with the sol's own data if
 // that comes in time, whose shift starts as early as any such plan's, and which names its data
 // truly.
-spec fn is_best_plan(mission: Mission, previous: Sol, sol: PlannedSol, plan: Plan) -> Bool {
+pub spec fn is_best_plan(mission: Mission, previous: Sol, sol: PlannedSol, plan: Plan) -> Bool {
   is_possible(mission, previous, sol, plan)
     and is_fresh(mission, sol, plan)
     and names_newest_data(mission, plan)
@@ -78,7 +78,7 @@ spec fn is_sound(mission: Mission, group: Group) -> Bool {
 
 // The first sol of the plan that holds this sol. It's none if the sol has to be uncovered, because
 // no new plan can be made for it, and the last one is full or there has been none.
-spec fn plan_for(mission: Mission, sol: Sol) -> Sol? {
+pub spec fn plan_for(mission: Mission, sol: Sol) -> Sol? {
   first = last_upload(mission, sol)
   if first > 0 and sol - first < mission.max_plan_sols { first } else { none }
 }

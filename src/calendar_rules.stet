@@ -1,0 +1,54 @@
+// The terms in which the calendar's claims are stated. None of this runs.
+part of calendar
+
+spec fn Sols.include(self, sol: Int) -> Bool { @first <= sol <= @last }
+spec fn Sols.meet(self, other: Sols) -> Bool { @first <= other.last and other.first <= @last }
+spec fn Sols.are_among(self, other: Sols) -> Bool { other.first <= @first and @last <= other.last }
+
+spec fn times_listed(plans: [ListedPlan], uncovered: [Sols], sol: Int) -> Int {
+  plans.count(listed => listed.sols.include(sol)) + uncovered.count(run => run.include(sol))
+}
+
+// Whether these are all the sols of one plan, and no others, out of the whole mission.
+spec fn holds_just(mission: Mission, held: Sols) -> Bool {
+  every sol in 1..=max_sol { held.include(sol) == (plan_for(mission, sol) == held.first) }
+}
+
+spec fn is_whole_plan(mission: Mission, listed: ListedPlan) -> Bool {
+  first = listed.sols.first
+  holds_just(mission, listed.sols)
+    and is_best_plan(mission, last_upload(mission, first - 1), first, listed.plan)
+}
+
+spec fn is_uncovered(mission: Mission, run: Sols) -> Bool {
+  every sol in run.first..=run.last { plan_for(mission, sol) is none }
+}
+
+// Whether no two plans share a sol, even one that isn't shown, or a minute of their shifts.
+spec fn are_in_order(plans: [ListedPlan]) -> Bool {
+  every later in 0..plans.size {
+    every earlier in 0..later {
+      plans[earlier].sols.last < plans[later].sols.first
+        and plans[earlier].plan.shift.end <= plans[later].plan.shift.start
+    }
+  }
+}
+
+// Whether its times are less than a minute from the exact ones, on the safe side, and it's marked
+// late just if no shift fits.
+spec fn is_true_row(mission: Mission, row: Row) -> Bool {
+  midnight = mission.clock.exact(MarsTime { sol: row.sol, time: 0 })
+  arrival = mission.clock.exact(mission.data_for(row.sol))
+  deadline = mission.clock.exact(MarsTime { sol: row.sol, time: mission.deadline_time })
+  exact_minute(row.begins) <= midnight < exact_minute(row.begins + 1)
+    and exact_minute(row.data_arrives - 1) < arrival <= exact_minute(row.data_arrives)
+    and exact_minute(row.commands_due) <= deadline < exact_minute(row.commands_due + 1)
+    and row.is_late == not mission.staff.has_time(row.data_arrives, row.commands_due)
+}
+
+spec fn names_its_plan(mission: Mission, row: Row) -> Bool {
+  held = row.plan else return plan_for(mission, row.sol) is none
+  held.include(row.sol) and holds_just(mission, held)
+}
+
+spec fn sols_in(groups: [Group]) -> Int { groups.last()?.last else 0 }

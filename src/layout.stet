@@ -1,0 +1,66 @@
+// Lays a calendar out as text, in Earth and Mars time. It prints all that the calendar holds.
+import unicode
+import ./calendar { Calendar, ListedPlan, Row, Sols }
+import ./clock_face
+import ./mission { Mission }
+import ./staff { DatedMinute, moment }
+
+fn range_text(sols: Sols) -> Text {
+  if sols.first == sols.last { "{sols.first}" } else { "{sols.first}-{sols.last}" }
+}
+
+// The zone's abbreviation tells apart the times that come twice when the clocks go back.
+fn earth_text(mission: Mission, minute: DatedMinute) -> Text {
+  mission.staff.zone.format("%a %F %H:%M %Z", moment(minute))
+}
+
+fn mars_text(mission: Mission, minute: DatedMinute) -> Text {
+  at = mission.clock.mars_time(minute)
+  "sol {at.sol} {clock_face.text(at.time.round_down(60))}"
+}
+
+fn sol_table(mission: Mission, take rows: List<Row>) -> Text {
+  var lines: List<List<Text>> = [
+    ["Sol", "Sol begins", "Data for it arrives", "Commands due", "Data", "Plan"],
+  ]
+  for row in take rows {
+    lines.push([
+      "{row.sol}",
+      earth_text(mission, row.begins),
+      earth_text(mission, row.data_arrives),
+      earth_text(mission, row.commands_due),
+      if row.is_late { "LATE" } else { "ok" },
+      row.plan.map(range_text) else "UNCOVERED",
+    ])
+  }
+
+  unicode.format_table(lines, [:right])
+}
+
+fn plan_table(mission: Mission, plans: [ListedPlan]) -> Text {
+  if plans.is_empty() { return "No plan holds any of these sols.\n" }
+  var lines: List<List<Text>> = [["Plan", "Data from", "Shift starts", "Shift ends", "On Mars"]]
+  for listed in plans {
+    shift = listed.plan.shift
+    lines.push([
+      range_text(listed.sols),
+      "sol {listed.plan.data_sol}",
+      earth_text(mission, shift.start),
+      earth_text(mission, shift.end),
+      "{mars_text(mission, shift.start)} to {mars_text(mission, shift.end)}",
+    ])
+  }
+
+  unicode.format_table(lines, [])
+}
+
+fn list_text(ranges: [Sols]) -> Text {
+  if ranges.is_empty() { "none" } else { ranges.map(range_text).join(", ") }
+}
+
+// Every time in the calendar has to have a date.
+pub fn text(mission: Mission, take calendar: Calendar) -> Text {
+  Calendar { rows, plans, together, uncovered } = take calendar
+  summary = "Planned together: {list_text(together)}\nUncovered: {list_text(uncovered)}\n"
+  [sol_table(mission, rows), plan_table(mission, plans), summary].join("\n")
+}
