@@ -6,6 +6,15 @@ import ./layout
 import ./options { Options }
 
 fn main() -> u8 {
+  // What's printed is the calendar for the options that were read, and nothing else.
+  claim if result == 0 {
+    any cli.read<Options>(_, _, _, _, _) returned read {
+      read.request() returns asked
+        and io.printed()
+          == read.heading() + "\n" + layout.text(asked.mission, Calendar(asked.mission, asked.sols))
+    }
+  }
+
   given = cli.read<Options>("solshift", reject_repeats: true) catch e { return cli.report(e) }
   request = given.request() catch problem {
     return cli.report(cli.invalid("solshift", problem.message))
