@@ -1,7 +1,9 @@
+import random
+import time
 import tzdata
 import ./helpers { instant, round_mission, staff_with, utc }
 import ./hours { Period }
-import ./mars { Clock, EarthSeconds }
+import ./mars { Clock, EarthSeconds, TimeOfSol }
 import ./staff { Staff }
 
 // Writes the groups as "1 2-3 (4-5)", with uncovered sols in parentheses.
@@ -62,10 +64,12 @@ test "a shift that's longer than a sol never overlaps the next" {
   expect outline(schedule(office("00:00-24:00", 30), 8)) == "(1) 2-3 4-5 6-7 8"
 }
 
-// A small world for the model. Times are coarse, so that ties are common.
-type Hour = Int where 0 <= it < 24
+// A small world for the model.
 type Day = Int where 0 <= it < 7
-type Span = Int where 1 <= it <= 24
+type MinuteOfDay = Int where 0 <= it < 24 * 60
+type OpenMinutes = Int where 1 <= it <= 24 * 60
+type ShiftMinutes = Int where 1 <= it <= 36 * 60
+type Milliseconds = Int where 0 <= it < 60_000
 type PlanSize = Int where 1 <= it <= 4
 type Sols = Int where 1 <= it <= 12
 
@@ -75,6 +79,7 @@ table Place        | zone_name: Str        | start: Str {
   autumn           | "America/Los_Angeles" | "2027-11-02T17:30:00Z"
   half_hour_change | "Australia/Lord_Howe" | "2027-03-30T00:00:00Z"
   skipped_day      | "Pacific/Apia"        | "2011-12-25T00:00:00Z"
+  quarter_hours    | "Pacific/Chatham"     | "2027-09-22T00:00:00Z"
 }
 
 table Length | seconds: Int {
@@ -84,53 +89,66 @@ table Length | seconds: Int {
   long       | 150_000
 }
 
+// Hours that come each day but the first three of `days_off`.
+data Opening { opens: MinuteOfDay, minutes: OpenMinutes, days_off: List<Day> }
+type Openings = List<Opening> where 1 <= it.size <= 3
+
 data World {
   place: Place,
+  start_later: Milliseconds = 0,
   length: Length,
-  data_hour: Hour,
-  deadline_hour: Hour,
-  opens: Hour,
-  open_hours: Span,
-  days_off: List<Day>,
-  shift_hours: Span,
+  length_longer: Milliseconds = 0,
+  data_time: TimeOfSol,
+  deadline_time: TimeOfSol,
+  openings: Openings,
+  shift_minutes: ShiftMinutes,
   max_plan_sols: PlanSize,
 }
 
+fn Opening.is_on(self, day: Day) -> Bool { not @days_off.first_items(3).has(day) }
+
+fn Opening.is_open(self, day: Day, minute: MinuteOfDay) -> Bool {
+  if minute >= @opens {
+    minute - @opens < @minutes and @is_on(day)
+  } else {
+    minute + 24 * 60 - @opens < @minutes and @is_on((day + 6) % 7)
+  }
+}
+
+fn World.start(self) -> Moment { instant(@place.start).moment() + @start_later * 1ms }
+fn World.length_ms(self) -> Int { @length.seconds * 1000 + @length_longer }
+
 fn World.mission(self) -> Mission {
-  periods = [0, 1, 2, 3, 4, 5, 6]
-    .filter(day => not @days_off.first_items(3).has(day))
-    .map(day => Period { start: (day * 24 + @opens) * 60, minutes: @open_hours * 60 })
+  periods = @openings.flat_map(opening => {
+    [0, 1, 2, 3, 4, 5, 6]
+      .filter(day => opening.is_on(day))
+      .map(day => Period { start: day * 24 * 60 + opening.opens, minutes: opening.minutes })
+  })
+
   Mission {
-    clock: Clock(instant(@place.start), EarthSeconds.units(@length.seconds * 1_000_000_000)),
-    data_time: @data_hour * 3600,
-    deadline_time: @deadline_hour * 3600,
-    staff: Staff { ..staff_with([], @shift_hours, @place.zone_name), periods },
+    clock: Clock(time.Timestamp.of(@start()), EarthSeconds.units(@length_ms() * 1_000_000)),
+    data_time: @data_time,
+    deadline_time: @deadline_time,
+    staff: Staff { ..staff_with([], 1, @place.zone_name), periods, shift_minutes: @shift_minutes },
     max_plan_sols: @max_plan_sols,
   }
 }
 
 // Lives through the mission a minute at a time, and returns each sol's plan and the sol that it
-// went up on. Instants are in 24ths of a second, which makes a Mars hour a whole number.
+// went up on. Instants are in 86,400ths of a millisecond, which makes a Mars second a whole number.
 fn World.model(self, sols: Int) -> List<(Int, Plan)?> {
   wall = tzdata.load(@place.zone_name) else panic("no such zone")
-  start = instant(@place.start).moment().seconds() * 24
-  (sol_length, minute_length) = (@length.seconds * 24, 60 * 24)
-  first_arrival = start + @data_hour * @length.seconds
+  start = @start().ms() * 86_400
+  (sol_length, minute_length) = (@length_ms() * 86_400, 60_000 * 86_400)
+  first_arrival = start + @data_time * @length_ms()
 
   var shifts = List<Shift>(), worked = 0
   for minute in start / minute_length..(start + (sols + 1) * sol_length) / minute_length {
     local = wall.to_local(Moment.from_seconds(minute * 60))
-    day = local.date.weekday() - 1
-    (began, hours_open) = if local.time.hour >= @opens {
-      (day, local.time.hour - @opens)
-    } else {
-      ((day + 6) % 7, local.time.hour + 24 - @opens)
-    }
-
-    is_open = hours_open < @open_hours and not @days_off.first_items(3).has(began)
-    worked = if is_open { worked + 1 } else { 0 }
-    if worked >= @shift_hours * 60 {
-      shifts.push(Shift { start: minute + 1 - @shift_hours * 60, end: minute + 1 })
+    (day, of_day) = (local.date.weekday() - 1, local.time.hour * 60 + local.time.minute)
+    worked = if @openings.any(opening => opening.is_open(day, of_day)) { worked + 1 } else { 0 }
+    if worked >= @shift_minutes {
+      shifts.push(Shift { start: minute + 1 - @shift_minutes, end: minute + 1 })
     }
   }
 
@@ -138,7 +156,7 @@ fn World.model(self, sols: Int) -> List<(Int, Plan)?> {
   var current: (Int, Plan)? = none
   var waiting_since: Int? = first_arrival
   for sol in 1..=sols {
-    deadline = start + sol * sol_length + @deadline_hour * @length.seconds
+    deadline = start + sol * sol_length + @deadline_time * @length_ms()
     var arrival = first_arrival
     while arrival + sol_length < deadline { arrival += sol_length }
     oldest = waiting_since else arrival
@@ -175,8 +193,41 @@ test "the schedule matches a model that goes a minute at a time" (world: World, 
   expect_model(world, sols)
 }
 
+// Its times are whole hours, so that ties are common.
+type Hour = Int where 0 <= it < 24
+type Span = Int where 1 <= it <= 24
+
+data RoundWorld {
+  place: Place,
+  length: Length,
+  data_hour: Hour,
+  deadline_hour: Hour,
+  opens: Hour,
+  open_hours: Span,
+  days_off: List<Day>,
+  shift_hours: Span,
+  max_plan_sols: PlanSize,
+}
+
+fn RoundWorld.world(self) -> World {
+  World {
+    place: @place,
+    length: @length,
+    data_time: @data_hour * 3600,
+    deadline_time: @deadline_hour * 3600,
+    openings: [Opening { opens: @opens * 60, minutes: @open_hours * 60, days_off: @days_off }],
+    shift_minutes: @shift_hours * 60,
+    max_plan_sols: @max_plan_sols,
+  }
+}
+
+test "it matches when times are whole hours" (round: RoundWorld, sols: Sols) {
+  set_time_limit(120s)
+  expect_model(round.world(), sols)
+}
+
 test "it matches for a whole turn of the clock, by day and by night" {
-  world = World {
+  round = RoundWorld {
     place: each(Place.all),
     length: :mars,
     data_hour: 16,
@@ -188,5 +239,35 @@ test "it matches for a whole turn of the clock, by day and by night" {
     max_plan_sols: 3,
   }
 
-  expect_model(world, 40)
+  expect_model(round.world(), 40)
+}
+
+// Generated numbers lean toward the ends of their ranges, and rarely give hours that just meet.
+test "it matches when a shift needs two periods that overlap, touch or are a minute apart" (
+  seed: u64,
+) {
+  set_time_limit(120s)
+  var rng = random.new(seed)
+  first = Opening { opens: rng.below(1440), minutes: 60 + rng.below(480), days_off: [rng.below(7)] }
+  gap = rng.below(3) - 1
+  second = Opening {
+    opens: (first.opens + first.minutes + gap) % 1440,
+    minutes: 60 + rng.below(480),
+    days_off: [rng.below(7)],
+  }
+
+  both = first.minutes + gap + second.minutes
+  world = World {
+    place: Place.all[rng.below(Place.all.size)],
+    start_later: rng.below(60_000),
+    length: :mars,
+    length_longer: 244,
+    data_time: rng.below(86_400),
+    deadline_time: rng.below(86_400),
+    openings: [second, first],
+    shift_minutes: both - rng.below(2) * rng.below(60),
+    max_plan_sols: 1 + rng.below(4),
+  }
+
+  expect_model(world, 12)
 }
