@@ -22,6 +22,39 @@ test "a night belongs to the day on which it begins" {
   expect not period(:sun, 22, 8).covers(6 * 60)
 }
 
+type Opens = Int where 0 <= it < 24 * 60
+type Closes = Int where 0 <= it <= 24 * 60
+
+test "written hours permit the minutes that they name, and no others" (
+  first: Weekday,
+  last: Weekday,
+  opens: Opens,
+  closes: Closes,
+) {
+  times = "{clock_face.text(opens * 60)}-{clock_face.text(closes * 60)}"
+  found = periods("{first.name}-{last.name} {times}")
+  expect (found is none) == (opens == closes)
+  week = found else return
+
+  // Goes through the days, and from each opening until the clock shows the closing time.
+  var permitted = List.filled(minutes_per_week, false), day = Int(first)
+  loop {
+    var minute = opens
+    loop {
+      permitted[(day * 1440 + minute) % minutes_per_week] = true
+      minute += 1
+      if minute % 1440 == closes % 1440 { break }
+    }
+
+    if day == Int(last) { break }
+    day = (day + 1) % 7
+  }
+
+  for now in 0..minutes_per_week {
+    expect week.any(period => period.covers(now)) == permitted[now]
+  }
+}
+
 test "unclear hours are refused" {
   expect periods(each("", "mon", "08:00", "8-20", "08:00-08:00", "24:00-06:00")) is none
   expect periods(each("08:00-20:00:30", "08:00-12:00-16:00", "mon tue 08:00-20:00")) is none

@@ -164,6 +164,19 @@ test "a mission that can't be dated is refused" with scenarios {
   })
 }
 
+test "a zone is refused if it's an odd number of seconds from UTC in any part of the mission"
+    with scenarios {
+  with_tool(() => {
+    odd = refused("--zone isn't a whole number of minutes from UTC throughout the mission")
+
+    // Lagos was on GMT from 1905, and went back to local mean time on 1 July 1908.
+    lagos = "--zone Africa/Lagos --start 1908-06-20T00:00:00Z"
+    expect solshift("{lagos} --sols 5").exit_code == 0
+    expect solshift("{lagos} --sols 15") == odd
+    expect solshift("{lagos} --sols 5 --max-plan 10") == odd
+  })
+}
+
 test "extreme options give a calendar or a refusal, and never a crash" with scenarios {
   length = each("86400", "9223372036.854775807")
   start = each("0000-01-02T00:00:00Z", "1969-12-31T23:59:59.999999999Z", "9999-12-20T00:00:00Z")

@@ -78,6 +78,14 @@ pub fn Options.request(self) -> Request {
     result.sols.first == @first_sol and result.sols.last - result.sols.first + 1 == @sols
   }
 
+  // The staff's clock is read to the minute, so this has to hold wherever a shift could fall.
+  claim if succeeds {
+    mission = result.mission
+    begins = mission.clock.minute_at_or_before(MarsTime { sol: 0, time: 0 })
+    ends = mission.window_closes(@first_sol + @sols - 1 + @max_plan - 1)
+    every minute in begins..=ends { is_whole_minutes_from_utc(mission.staff.zone, minute) }
+  }
+
   staff = Staff {
     periods: @hours.flat_map(written => written.periods),
     zone: tzdata.load(@zone) else fail Problem.unknown_zone,
@@ -107,11 +115,23 @@ fn check_dates(mission: Mission, sols: Sols) {
   if not keeps_whole_minutes(mission.staff.zone, begins, ends) { fail Problem.odd_offset }
 }
 
+spec fn is_whole_minutes_from_utc(place: Zone, minute: DatedMinute) -> Bool {
+  place.offset_at(moment(minute)).seconds % 60 == 0
+}
+
 // Shifts are in whole minutes of UTC, which have to be whole minutes on the staff's clock too. That
 // has been true everywhere since 1972.
 fn keeps_whole_minutes(place: Zone, from: DatedMinute, to: DatedMinute) -> Bool {
+  claim if result {
+    every minute in from..=to { is_whole_minutes_from_utc(place, minute) }
+  }
+
   var now = moment(from)
   while now <= moment(to) {
+    invariant every minute in from..=to {
+      if moment(minute) < now { is_whole_minutes_from_utc(place, minute) }
+    }
+
     if place.offset_at(now).seconds % 60 != 0 or now.seconds() % 60 != 0 { return false }
     now = place.next_change(now) else break
   }
