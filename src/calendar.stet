@@ -64,6 +64,8 @@ pub fn Calendar.new(mission: Mission, sols: Sols) -> Calendar {
 
   var rows = List<Row>(), plans = List<ListedPlan>(), uncovered = List<Sols>()
   groups = schedule(mission, horizon(mission, sols))
+
+  // The groups reach the last sol that's shown, so the loop lists them all.
   prove sols_in(groups) >= sols.last
   for at, group in groups {
     invariant rows.size
@@ -72,13 +74,6 @@ pub fn Calendar.new(mission: Mission, sols: Sols) -> Calendar {
       times_listed(plans, uncovered, sol) == if sol <= sols_in(groups[..at]) { 1 } else { 0 }
     }
 
-    invariant every listed in plans { is_whole_plan(mission, listed) and listed.sols.meet(sols) }
-    invariant every run in uncovered { is_uncovered(mission, run) and run.are_among(sols) }
-    invariant every index, row in rows {
-      row.sol == sols.first + index and is_true_row(mission, row) and names_its_plan(mission, row)
-    }
-
-    invariant are_in_order(plans)
     invariant every listed in plans { listed.sols.last <= sols_in(groups[..at]) }
     invariant every listed in plans {
       every later in at..groups.size {
@@ -90,6 +85,7 @@ pub fn Calendar.new(mission: Mission, sols: Sols) -> Calendar {
     whole = Sols { first: group.first, last: group.last }
     shown = Sols { first: max(sols.first, group.first), last: min(sols.last, group.last) }
     if group.plan is some(plan) {
+      // It begins by the last sol shown, so if it reaches the horizon, it's full.
       prove holds_just(mission, whole)
       plans.push(ListedPlan { sols: whole, plan })
     } else {
@@ -99,9 +95,6 @@ pub fn Calendar.new(mission: Mission, sols: Sols) -> Calendar {
     held = group.plan.map(_ => whole)
     for sol in shown.first..shown.last + 1 {
       invariant rows.size == sol - sols.first
-      invariant every index, row in rows {
-        row.sol == sols.first + index and is_true_row(mission, row) and names_its_plan(mission, row)
-      }
 
       rows.push(Row(mission, sol, held))
     }

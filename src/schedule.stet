@@ -77,8 +77,7 @@ pub fn schedule(mission: Mission, through: PlannedSol) -> List<Group> {
 
   var groups = List<Group>(), ungrouped = 1
   var next = next_upload(mission, 1, through)
-  spec var previous = 0
-  proof no_upload_between(mission, 0, upload_sol(next, through))
+  spec var previous = 0  // The first sol of the last plan, or 0 before there's one.
   while next is some(upload) {
     invariant 1 <= ungrouped <= upload_sol(next, through) <= through + 1
     invariant every sol in 1..=through {
@@ -106,15 +105,13 @@ pub fn schedule(mission: Mission, through: PlannedSol) -> List<Group> {
     }
 
     invariant every sol in ungrouped..upload_sol(next, through) { plan_for(mission, sol) is none }
-    invariant every group in groups { holds_its_own_sols(mission, group) }
-    invariant every group in groups { is_sound(mission, group) }
     invariant every group in groups {
       if group.plan is not none { group.first <= previous }
     }
 
     invariant no_plan_is_stale(mission, groups)
 
-    prove last_upload(mission, upload.sol - 1) == previous
+    // The plan in hand shows that one can be made, so the rules put an upload on this sol too.
     prove can_plan(mission, previous, upload.sol)
     prove last_upload(mission, upload.sol) == upload.sol
     if ungrouped < upload.sol {

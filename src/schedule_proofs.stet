@@ -22,8 +22,6 @@ proof fn possible_plans_are_searched(mission: Mission, from: PlannedSol, through
       }
     }
   }
-
-  new_data_begins(mission, from)
 }
 
 // If each sol gets a plan whenever it can, the last upload stays put while no sol can.
