@@ -25,6 +25,8 @@
 5. Every sol is in exactly one plan, or is listed as uncovered.
 6. A sol is marked late only if no shift fits between its data and its deadline. Any other sol gets
    a new plan, made from that data.
+7. A late sol gets a new plan whenever one can be made from data that's new since the last plan was
+   due. It's uncovered only if none can, and the last plan has no room or there hasn't been one.
 
 ## Other rules that a user would notice
 

@@ -66,21 +66,38 @@ deadline. Shifts are unbroken, start on a whole minute and start as early as the
 
 ## What's proved, and what's tested
 
-Proved, for any mission whose schedule is worked out:
+The proofs begin with the options once they've been read, and end with the calendar's rows, plans and
+lists, just before they're written as text. For any run that exits with 0, it's proved that:
 
+- What's printed is the heading and the calendar for the options that were read. No option is rounded
+  or left out on the way to the schedule.
 - Each data arrival is the exact instant rounded up to a minute, and each deadline is the exact
   instant rounded down, however many sols have passed. Earth to Mars is right to a Mars second.
-- No shift starts before the exact arrival of the data that its plan names, or ends after the exact
-  deadline of its plan's first sol. Each has the full length, and no two overlap.
-- Every minute of a shift falls in the permitted hours on the staff's clock. Reading `--hours`, and
-  finding what that clock shows in their zone, are only tested.
-- Every sol from sol 1 on is in exactly one plan or one run of uncovered sols. No plan holds more than
-  `--max-plan` sols, and uncovered sols never follow a plan that has room.
+- A plan's "Data from" is the newest data that has arrived when its shift starts. That data didn't
+  arrive before any earlier plan was due.
+- No shift starts before the exact arrival of that data, or ends after the exact deadline of its plan's
+  first sol. Each has the full length and starts as early as it can, and no two overlap.
+- Every minute of a shift falls in the permitted hours on the staff's clock, and their zone is a whole
+  number of minutes from UTC at the time.
+- Each sol that was asked for has one row, and is in exactly one plan or one run of uncovered sols.
+  Its row names that plan. "Planned together" is just the plans that hold several sols.
+- A sol has the same plan whichever sols are shown. Plans are shown whole, and none holds more than
+  `--max-plan` sols.
 - A sol is late exactly when no shift fits, and any other sol begins a plan made from its own data.
+- A late sol begins a plan whenever one can be made, given the plans before it. It's uncovered only if
+  none can, and the last plan is full or there hasn't been one. This doesn't say that other rules
+  couldn't cover more sols.
 
-Only tested: that a late sol gets a plan from older data whenever it can, reading the options, picking
-the sols to show, the printed text, and that nothing crashes. The schedule is compared with a model
-that goes a minute at a time, and the built program's output is checked with Python's exact fractions
-and time zones.
+Only tested:
+
+- Reading each option's text, such as which minutes `--hours` names.
+- Finding what the staff's clock shows in their zone. The proofs about shifts take that as given.
+- Writing the heading and the calendar as text, with its dates and the shifts' Mars times.
+- That good options are accepted and mistaken ones refused, the exit codes, and that nothing crashes.
+  The ranges of dates and sols are checked as it runs.
+
+The schedule is compared with a model that goes a minute at a time. The built program's output, for 302
+missions, is read back and compared with the rules above, worked with Python's exact fractions and time
+zones.
 
 Leap seconds aren't counted. The time zones are those that were known when the program was built.
