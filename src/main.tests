@@ -83,6 +83,17 @@ test "options that aren't round reach the calendar whole" with scenarios {
   })
 }
 
+// Moscow's clocks went back at 22:00 UTC, and its time was called MSK both before and after.
+test "a time that comes twice under one abbreviation has its offset from UTC" with scenarios {
+  with_tool(() => {
+    times = "--sol-length 86400 --start 2014-10-25T00:00:00Z --data 21:30"
+    printed =
+      solshift("{times} --hours 00:00-24:00 --shift 1h --zone Europe/Moscow --sols 1").stdout
+    expect printed.contains("Sun 2014-10-26 01:30 UTC+04:00  Sun 2014-10-26 01:30 UTC+03:00")
+    expect printed.contains("03:00 MSK  Sun 2014-10-26 01:30 UTC+04:00  Sun 2014-10-26 12:30 MSK")
+  })
+}
+
 test "several --hours add up" with scenarios {
   with_tool(() => {
     expect solshift("--hours 16:00-22:00 --sols 1").stdout.ends_with("Uncovered: 1\n")
