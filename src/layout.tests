@@ -1,4 +1,6 @@
-import ./helpers { round_mission, staff_with }
+import tzdata
+import zone { Offset, Zone }
+import ./helpers { round_mission, staff_with, utc }
 
 // Sol 1's window is 06:10 on Monday to 00:40, and each later one is 24 hours and 40 minutes on.
 fn office(hours: Str) -> Mission { round_mission(6, 0, staff_with([hours], 8)) }
@@ -34,4 +36,36 @@ test "a plan is shown whole, even if only its middle was asked for" {
 test "only the uncovered sols that were asked for are listed" {
   expect printed(office("08:00-12:00"), 3, 4)
     .ends_with("No plan holds any of these sols.\n\nPlanned together: none\nUncovered: 3-4\n")
+}
+
+// Returns each minute that a reader could take the text for, among these offsets of the zone.
+fn readings(written: Str, place: Zone, offsets: [Offset]) -> List<Int> {
+  (clock, label) = written.cut_last(' ')
+  as_utc = zone.parse("%a %F %H:%M %Z", "{clock} UTC")?.moment() else panic("not a date and time")
+  offsets.filter_map(offset => {
+    at = as_utc - offset.seconds * 1s
+    is_named = label == offset.name or label == offset.format("UTC%:z", at)
+    if is_named and place.offset_at(at) == offset { at.seconds() / 60 } else { none }
+  })
+}
+
+test "an Earth time can be read in just one way, around every change of every zone's clocks" {
+  set_time_limit(120s)
+  for name in tzdata.names() {
+    mission = round_mission(6, 0, staff_with([], 8, name))
+    place = mission.staff.zone
+    var now = moment(utc("1800-01-01 00:00"))
+    while place.next_change(now) is some(change) and change < moment(utc("2040-01-01 00:00")) {
+      offsets = [place.offset_at(now), place.offset_at(change)]
+      now = change
+
+      // The command refuses a mission that meets such an offset.
+      if offsets.any(offset => offset.seconds % 60 != 0) { continue }
+      jump = (offsets[0].seconds - offsets[1].seconds).abs() / 60
+      for later in [-jump - 1, -jump, -1, 0, jump - 1, jump] {
+        minute = change.seconds() / 60 + later
+        expect Set.of(readings(earth_text(mission, minute), place, offsets)) == Set.of([minute])
+      }
+    }
+  }
 }
