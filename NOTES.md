@@ -35,6 +35,8 @@
   hours that touch. `08:00-08:00` is refused, since it could mean all day or never.
 - When the clocks change, a minute is permitted if the clock then shows a permitted time. A shift's
   length is real time, so eight hours don't fit in 22:00-06:00 on the night the clocks go forward.
+- An Earth time ends with the zone's abbreviation. If it comes twice under the same one, as in Moscow
+  on 2014-10-26, it ends with its offset instead: `01:30 UTC+04:00`.
 - A sol has the same plan whichever sols are shown. A plan is shown whole even if it reaches outside
   them, but only the uncovered sols among them are listed.
 - "Data from" names the newest data that has arrived when the shift starts.

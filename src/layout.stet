@@ -1,5 +1,6 @@
 // Lays a calendar out as text, in Earth and Mars time. It prints all that the calendar holds.
 import unicode
+import zone { Zone }
 import ./calendar { Calendar, ListedPlan, Row, Sols }
 import ./clock_face
 import ./mission { Mission }
@@ -9,9 +10,16 @@ fn range_text(sols: Sols) -> Text {
   if sols.first == sols.last { "{sols.first}" } else { "{sols.first}-{sols.last}" }
 }
 
-// The zone's abbreviation tells apart the times that come twice when the clocks go back.
 fn earth_text(mission: Mission, minute: DatedMinute) -> Text {
-  mission.staff.zone.format("%a %F %H:%M %Z", moment(minute))
+  place = mission.staff.zone
+  at = moment(minute)
+  place.format(if needs_offset(place, at) { "%a %F %H:%M UTC%:z" } else { "%a %F %H:%M %Z" }, at)
+}
+
+// Whether this time comes twice as the clocks go back, with the same abbreviation both times.
+fn needs_offset(place: Zone, at: Moment) -> Bool {
+  place.to_moment(place.to_local(at)) is :ambiguous(first, second)
+    and place.offset_at(first).name == place.offset_at(second).name
 }
 
 fn mars_text(mission: Mission, minute: DatedMinute) -> Text {

@@ -38,6 +38,12 @@ test "only the uncovered sols that were asked for are listed" {
     .ends_with("No plan holds any of these sols.\n\nPlanned together: none\nUncovered: 3-4\n")
 }
 
+test "a time that comes twice keeps its abbreviation, if that tells the two apart" {
+  mission = round_mission(6, 0, staff_with([], 8, "America/Los_Angeles"))
+  expect earth_text(mission, utc("2027-11-07 08:30")) == "Sun 2027-11-07 01:30 PDT"
+  expect earth_text(mission, utc("2027-11-07 09:30")) == "Sun 2027-11-07 01:30 PST"
+}
+
 // Returns each minute that a reader could take the text for, among these offsets of the zone.
 fn readings(written: Str, place: Zone, offsets: [Offset]) -> List<Int> {
   (clock, label) = written.cut_last(' ')
