@@ -77,8 +77,8 @@ lists, just before they're written as text. For any run that exits with 0, it's 
   arrive before any earlier plan was due.
 - No shift starts before the exact arrival of that data, or ends after the exact deadline of its plan's
   first sol. Each has the full length and starts as early as it can, and no two overlap.
-- Every minute of a shift falls in the permitted hours on the staff's clock, and their zone is a whole
-  number of minutes from UTC at the time.
+- Every minute of a shift falls in the permitted hours, by the weekday and time in the staff's zone,
+  and that zone is a whole number of minutes from UTC at the time.
 - Each sol that was asked for has one row, and is in exactly one plan or one run of uncovered sols.
   Its row names that plan. "Planned together" is just the plans that hold several sols.
 - A sol has the same plan whichever sols are shown. Plans are shown whole, and none holds more than
@@ -91,7 +91,7 @@ lists, just before they're written as text. For any run that exits with 0, it's 
 Only tested:
 
 - Reading each option's text, such as which minutes `--hours` names.
-- Finding what the staff's clock shows in their zone. The proofs about shifts take that as given.
+- Each zone's offsets from UTC, which come from IANA's database.
 - Writing the heading and the calendar as text, with its dates and the shifts' Mars times.
 - That good options are accepted and mistaken ones refused, the exit codes, and that nothing crashes.
   The ranges of dates and sols are checked as it runs.

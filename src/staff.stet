@@ -22,6 +22,13 @@ pub data Shift { start: DatedMinute, end: DatedMinute }
 pub fn moment(minute: DatedMinute) -> Moment { Moment.from_seconds(minute * 60) }
 
 fn Staff.wall_clock(self, minute: DatedMinute) -> TimeOfWeek {
+  // It's the zone's own weekday and time of day, wherever there's a local date.
+  spec local = @zone.to_local(moment(minute))
+  spec local_seconds = minute * 60 + @zone.offset_at(moment(minute)).seconds
+  claim if first_minute * 60 <= local_seconds <= last_minute * 60 {
+    result == ((local.date.weekday() - 1) * 24 + local.time.hour) * 60 + local.time.minute
+  }
+
   offset = @zone.offset_at(moment(minute)).seconds.floor_div(60)
   (minute + offset + epoch_in_week).floor_mod(minutes_per_week)
 }
