@@ -15,6 +15,14 @@ test "days come as lists and ranges" {
   expect periods("sun-mon 09:00-17:00") == some([period(:sun, 9, 8), period(:mon, 9, 8)])
 }
 
+test "a list of any length permits the days that it names, and no others" (days: List<Weekday>) {
+  names = days.map(day => day.name).join(",")
+  found = periods("{names} 09:00-17:00") else panic("the days were refused")
+  for day in Weekday.all {
+    expect found.has(period(day, 9, 8)) == (days.is_empty() or days.has(day))
+  }
+}
+
 test "a night belongs to the day on which it begins" {
   expect periods("fri 22:00-00:00") == some([period(:fri, 22, 2)])
   expect periods("sun 22:00-06:00") == some([period(:sun, 22, 8)])

@@ -102,12 +102,29 @@ test "several --hours add up" with scenarios {
   })
 }
 
+test "the heading has all the hours, and the whole of a long shift" with scenarios {
+  with_tool(() => {
+    expect solshift("--hours 'mon,wed,fri 6:00-22:00' --hours 22:00-06:00 --shift 30h5m").stdout
+      .contains("a shift takes 30h05m within mon,wed,fri 6:00-22:00 and 22:00-06:00.\n")
+  })
+}
+
+test "the defaults are those in README.md" with scenarios {
+  with_tool(() => {
+    spelled_out = solshift("--zone UTC --shift 8h --max-plan 3 --first-sol 1 --sols 37")
+    expect spelled_out.exit_code == 0
+    expect solshift("") == spelled_out
+  })
+}
+
 test "a sol's length is never rounded, or taken in the wrong unit" with scenarios {
   with_tool(() => {
     expect solshift("--sol-length 88775.2441470001")
       == refused("--sol-length has to be a number with at most 9 decimal places")
-    expect solshift("--sol-length 24.66")
-      == refused("--sol-length: has to be in seconds, and at least an Earth day (86400)")
+    for length in ["24.66", "86399.999999999"] {
+      expect solshift("--sol-length {length}")
+        == refused("--sol-length: has to be in seconds, and at least an Earth day (86400)")
+    }
   })
 }
 
@@ -160,6 +177,7 @@ test "a mission that can't be dated is refused" with scenarios {
       "--max-plan 4000000",
       "--sol-length 9000000000",
       "--start 0000-01-01T12:00:00Z",
+      "--start 0000-01-01T23:59:59Z",
       "--start 9999-12-28T00:00:00Z --sols 1",
     ] {
       expect solshift(options) == refused(
