@@ -152,6 +152,17 @@ test "mistaken options are refused" with scenarios {
   })
 }
 
+test "--help says of each option that it's required, or else what its default is" with scenarios {
+  with_tool(() => {
+    listed = run_command("--help").stdout.lines().filter(line => line.starts_with("  --"))
+    expect listed.size == 10
+    for line in listed {
+      is_required = usual.any(((name, _)) => line.starts_with("  --{name} "))
+      expect line.contains(if is_required { "(required)" } else { "by default)" })
+    }
+  })
+}
+
 test "any option but --hours is refused if it's given twice" with scenarios {
   (name, value) = each(
     ("sol-length", "88800"),
