@@ -16,7 +16,7 @@ pub data Options {
   start: time.Timestamp,      // the Mars midnight that begins sol 0, such as 2027-01-04T00:00:00Z
   data_time: TimeOption,      // the Mars time at which data arrives each sol
   deadline: TimeOption,       // the Mars time at which each sol's commands are due
-  hours: SomeHours,           // permitted Earth hours, such as 08:00-20:00 or "mon-fri 22:00-06:00"
+  hours: SomeHours,           // permitted Earth hours, such as "mon-fri 08:00-20:00" (required)
   zone: Text = "UTC",         // the staff's time zone, such as America/Los_Angeles
   shift: ShiftOption = 8h,    // how long it takes to make a plan
   max_plan: SolCount = 3,     // the most sols that one plan can hold
