@@ -7,6 +7,14 @@
   the last plan that was on time would leave most of them uncovered while the staff sat idle. So, as
   rover teams do, the staff still work a shift on the late data, and it goes up at the first deadline
   that it can meet. The sols until then belong to the plan before.
+- **May a plan use data that came before the last plan was due?** We say no, even if that plan's shift
+  was already over. So a sol can be uncovered while the staff sit idle. With README.md's example in
+  UTC and `--max-plan 3`, sol 7 is uncovered, though Friday is free for a plan from sol 3's data. If
+  any unused data would do, 4 of the first 669 sols would be uncovered and not 6. With the same hours
+  every day and `--max-plan 1`, it would be 19 and not 130.
+- **Should a late sol's shift wait for newer data?** We start it as early as we can. With
+  `--data 14:00 --deadline 20:00` in that example, sol 28 is planned from sol 26's data, though sol
+  27's comes 72 minutes into the shift, and waiting for it would meet the same deadline.
 - **How many sols can one plan hold, and how long is a shift?** The spec gives neither, so both are
   options: 3 sols and 8 hours unless the planner says otherwise.
 - **Can a sol have several passes?** We take one data arrival and one command deadline a sol, both
@@ -14,6 +22,10 @@
 - **Which sol does the starting instant begin?** Sol 0, the landing sol. It only supplies the first
   data, so plans and the calendar begin at sol 1. Nothing is due on sol 0, so the first plan may use
   its data even if `--data` is earlier in the sol than `--deadline`.
+- **Should leap seconds count?** We don't count them, since future ones aren't known. After each one,
+  the true times are a second earlier than ours, so a shift could end that much after its deadline.
+- **Should `--start` be refused if it's finer than a nanosecond,** as `--sol-length` is? We drop the
+  further digits, and the heading shows what was kept.
 
 ## Rules that must always hold
 

@@ -51,7 +51,7 @@ data that morning, and plan sol 9 with it.
 | `--first-sol`, `--sols` | Which sols to show | 1, 37 |
 
 It exits with 0 when it has printed a calendar, even one with uncovered sols, with 2 for a mistake in
-the options, and with 1 if the output couldn't be written.
+the options, and with 1 if the calendar couldn't be written. A closed pipe ends it quietly with 141.
 
 ## How sols are planned
 
@@ -67,7 +67,8 @@ deadline. Shifts are unbroken, start on a whole minute and start as early as the
 ## What's proved, and what's tested
 
 The proofs begin with the options once they've been read, and end with the calendar's rows, plans and
-lists, just before they're written as text. For any run that exits with 0, it's proved that:
+lists, just before they're written as text. For any run that prints a calendar and exits with 0, it's
+proved that:
 
 - What's printed is the heading and the calendar for the options that were read. No option is rounded
   or left out on the way to the schedule.
@@ -84,9 +85,8 @@ lists, just before they're written as text. For any run that exits with 0, it's 
 - A sol has the same plan whichever sols are shown. Plans are shown whole, and none holds more than
   `--max-plan` sols.
 - A sol is late exactly when no shift fits, and any other sol begins a plan made from its own data.
-- A late sol begins a plan whenever one can be made, given the plans before it. It's uncovered only if
-  none can, and the last plan is full or there hasn't been one. This doesn't say that other rules
-  couldn't cover more sols.
+- A late sol begins a plan whenever rule 2 allows one. It's uncovered only if that rule doesn't, and
+  the last plan is full or there hasn't been one. Other rules could cover more sols (see NOTES.md).
 
 Only tested:
 
@@ -98,6 +98,7 @@ Only tested:
 
 The schedule is compared with a model that goes a minute at a time. The built program's output, for 302
 missions, is read back and compared with the rules above, worked with Python's exact fractions and time
-zones.
+zones. Earth times are read back around each zone's clock changes from 1800 to 2039, to check that none
+could be taken for another.
 
 Leap seconds aren't counted. The time zones are those that were known when the program was built.
