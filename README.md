@@ -23,21 +23,22 @@ Sol  Sol begins                Data for it arrives       Commands due           
   5  Fri 2027-01-08 19:17 PST  Fri 2027-01-08 11:05 PST  Sat 2027-01-09 05:03 PST  ok    5-6
   6  Sat 2027-01-09 19:57 PST  Sat 2027-01-09 11:45 PST  Sun 2027-01-10 05:43 PST  LATE  5-6
   7  Sun 2027-01-10 20:37 PST  Sun 2027-01-10 12:24 PST  Mon 2027-01-11 06:22 PST  LATE  UNCOVERED
-  8  Mon 2027-01-11 21:16 PST  Mon 2027-01-11 13:04 PST  Tue 2027-01-12 07:02 PST  LATE  8-9
-  9  Tue 2027-01-12 21:56 PST  Tue 2027-01-12 13:44 PST  Wed 2027-01-13 07:41 PST  LATE  8-9
+  8  Mon 2027-01-11 21:16 PST  Mon 2027-01-11 13:04 PST  Tue 2027-01-12 07:02 PST  LATE  8
+  9  Tue 2027-01-12 21:56 PST  Tue 2027-01-12 13:44 PST  Wed 2027-01-13 07:41 PST  LATE  9
 
 Plan  Data from  Shift starts              Shift ends                On Mars
 4     sol 3      Thu 2027-01-07 10:26 PST  Thu 2027-01-07 18:26 PST  sol 3 16:00 to sol 3 23:47
 5-6   sol 4      Fri 2027-01-08 11:05 PST  Fri 2027-01-08 19:05 PST  sol 4 16:00 to sol 4 23:47
-8-9   sol 6      Mon 2027-01-11 07:00 PST  Mon 2027-01-11 15:00 PST  sol 7 10:06 to sol 7 17:53
+8     sol 6      Mon 2027-01-11 07:00 PST  Mon 2027-01-11 15:00 PST  sol 7 10:06 to sol 7 17:53
+9     sol 7      Tue 2027-01-12 07:00 PST  Tue 2027-01-12 15:00 PST  sol 8 09:27 to sol 8 17:14
 
-Planned together: 5-6, 8-9
+Planned together: 5-6
 Uncovered: 7
 ```
 
 Friday's plan has to hold the weekend, and two sols aren't enough, so sol 7 is uncovered. On Monday
 the data comes at 13:04, too late for eight hours before 20:00. So the staff plan sol 8 from older
-data that morning, and plan sol 9 with it.
+data that morning, and plan sol 9 from Monday's data on Tuesday morning.
 
 | Option | Meaning | Default |
 |-|-|-|
@@ -59,8 +60,13 @@ A sol is **late** if no shift fits between the last data arrival before its dead
 deadline. Shifts are unbroken, start on a whole minute and start as early as they can.
 
 1. A sol that isn't late gets a new plan, from that data.
-2. A late sol gets a new plan from older data, if that data arrived after the last plan was due and
-   leaves time for a shift before this sol's deadline.
+2. A late sol gets a new plan from older data, even if the last plan has room for it, whenever there's
+   a shift that:
+   - starts at or after the arrival of data that's newer than the last plan's "Data from";
+   - starts at or after the end of the last plan's shift; and
+   - ends by this sol's deadline.
+
+   The first plan may use any data, from sol 0's on. No two plans are made from the same data.
 3. Otherwise it's planned together with the sols of the last plan, if that has room.
 4. Otherwise it's **uncovered**.
 
@@ -74,8 +80,8 @@ proved that:
   or left out on the way to the schedule.
 - Each data arrival is the exact instant rounded up to a minute, and each deadline is the exact
   instant rounded down, however many sols have passed. Earth to Mars is right to a Mars second.
-- A plan's "Data from" is the newest data that has arrived when its shift starts. That data didn't
-  arrive before any earlier plan was due.
+- A plan's "Data from" is the newest data that has arrived when its shift starts. It's newer than any
+  earlier plan's.
 - No shift starts before the exact arrival of that data, or ends after the exact deadline of its plan's
   first sol. Each has the full length and starts as early as it can, and no two overlap.
 - Every minute of a shift falls in the permitted hours, by the weekday and time in the staff's zone,
@@ -86,7 +92,7 @@ proved that:
   `--max-plan` sols.
 - A sol is late exactly when no shift fits, and any other sol begins a plan made from its own data.
 - A late sol begins a plan whenever rule 2 allows one. It's uncovered only if that rule doesn't, and
-  the last plan is full or there hasn't been one. Other rules could cover more sols (see NOTES.md).
+  the last plan is full or there hasn't been one.
 
 Only tested:
 

@@ -3,7 +3,7 @@ part calendar_rules
 
 import ./mars { MarsTime, Minute, exact_minute, max_sol }
 import ./mission { Mission, PlannedSol }
-import ./schedule { Group, Plan, is_best_plan, last_upload, plan_for, schedule }
+import ./schedule { Group, Plan, is_best_plan, last_plan, plan_for, schedule }
 
 pub data Sols { first: PlannedSol, last: PlannedSol } where first <= last
 

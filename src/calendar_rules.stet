@@ -17,7 +17,7 @@ spec fn holds_just(mission: Mission, held: Sols) -> Bool {
 spec fn is_whole_plan(mission: Mission, listed: ListedPlan) -> Bool {
   first = listed.sols.first
   holds_just(mission, listed.sols)
-    and is_best_plan(mission, last_upload(mission, first - 1), first, listed.plan)
+    and is_best_plan(mission, last_plan(mission, first - 1), first, listed.plan)
 }
 
 spec fn is_uncovered(mission: Mission, run: Sols) -> Bool {

@@ -1,13 +1,13 @@
 // Groups the mission's sols into plans.
 //
-// A plan's shift needs data that arrived after the previous plan went up. The plan goes up at the
-// first deadline that such a shift can meet, and holds the sols until the next plan does. Those
-// that don't fit in it are uncovered.
+// A plan's shift needs newer data than the previous plan had, and follows that plan's shift. The
+// plan goes up at the first deadline that such a shift can meet, and holds the sols until the next
+// plan does. Those that don't fit in it are uncovered.
 part schedule_rules, schedule_proofs
 
-import ./mars { MarsTime, Sol, exact_minute, max_sol }
+import ./mars { MarsTime, Minute, Sol, exact_minute, max_sol }
 import ./mission { Mission, PlannedSol }
-import ./staff { Shift }
+import ./staff { Shift, first_minute, last_minute }
 
 // `data_sol` is the sol of the newest data that has arrived when the shift starts.
 pub data Plan { shift: Shift, data_sol: Sol }
@@ -21,30 +21,29 @@ data Upload { sol: PlannedSol, plan: Plan }
 // Returns the sol of the upload, or the first one after the schedule if there's none.
 fn upload_sol(upload: Upload?, through: PlannedSol) -> Int { upload?.sol else through + 1 }
 
-// Returns the sol of the oldest data that's new to a plan for `from` or later. No plan goes up on
-// sol 0, so its data is new to the first plan, whatever the time at which it arrives.
-fn oldest_new_data(mission: Mission, from: PlannedSol) -> Sol {
-  if from == 1 { 0 } else { mission.data_for(from).sol }
+// Returns the first minute at which the staff are free, with newer data than the previous plan had.
+// The first plan may use any data.
+fn ready_after(mission: Mission, previous: Plan?) -> Minute {
+  plan = previous else return mission.data_arrives(0)
+  max(plan.shift.end, mission.data_arrives(plan.data_sol + 1))
 }
 
-// Returns the first upload in `from..=through` that can be made from new data. The last one was on
-// the sol before `from`, unless that's sol 0.
-fn next_upload(mission: Mission, from: Int, through: PlannedSol) -> Upload? {
+// Returns the first upload in `from..=through` that can follow `previous`. That plan went up on the
+// sol before `from`, and is none if that's sol 0.
+fn next_upload(mission: Mission, previous: Plan?, from: Int, through: PlannedSol) -> Upload? {
   require 1 <= from <= through + 1
+  proved require if previous is some(plan) { from > 1 and is_workable(mission, from - 1, plan) }
   claim if result is some(upload) {
-    from <= upload.sol <= through
-      and mission.data_arrives(oldest_new_data(mission, from)) <= upload.plan.shift.start
-      and upload.plan.shift.end <= mission.window_closes(upload.sol)
+    from <= upload.sol <= through and is_best_plan(mission, previous, upload.sol, upload.plan)
   }
 
-  claim if result is some(upload) { is_best_plan(mission, from - 1, upload.sol, upload.plan) }
-  claim every sol in from..upload_sol(result, through) { not can_plan(mission, from - 1, sol) }
+  claim every sol in from..upload_sol(result, through) { not can_plan(mission, previous, sol) }
   claim every sol in from..upload_sol(result, through) { not mission.has_time_for(sol) }
 
   if from > through { return none }
-  proof new_data_begins(mission, from)
-  proof possible_plans_are_searched(mission, from, through)
-  opens = mission.data_arrives(oldest_new_data(mission, from))
+  proof own_data_is_new(mission, previous, from)
+  proof possible_plans_are_searched(mission, previous, from, through)
+  opens = ready_after(mission, previous)
   earliest = try mission.staff.earliest_shift(opens, mission.window_closes(through))
 
   var sol = from
@@ -68,7 +67,7 @@ pub fn schedule(mission: Mission, through: PlannedSol) -> List<Group> {
   claim every group in result { holds_its_own_sols(mission, group) }
   claim are_consecutive(result) and shifts_are_apart(result)
   claim result.last()?.last == through
-  claim no_plan_is_stale(mission, result)
+  claim data_gets_newer(result)
 
   // No sol is left uncovered while the plan before it has room.
   claim every at in 1..result.size {
@@ -76,7 +75,7 @@ pub fn schedule(mission: Mission, through: PlannedSol) -> List<Group> {
   }
 
   var groups = List<Group>(), ungrouped = 1
-  var next = next_upload(mission, 1, through)
+  var next = next_upload(mission, none, 1, through)
   spec var previous = 0  // The first sol of the last plan, or 0 before there's one.
   while next is some(upload) {
     invariant 1 <= ungrouped <= upload_sol(next, through) <= through + 1
@@ -85,8 +84,7 @@ pub fn schedule(mission: Mission, through: PlannedSol) -> List<Group> {
     }
 
     invariant if next is some(coming) {
-      is_best_plan(mission, previous, coming.sol, coming.plan)
-        and coming.plan.shift.end <= mission.window_closes(coming.sol)
+      is_best_plan(mission, last_plan(mission, previous), coming.sol, coming.plan)
     }
 
     invariant every sol in ungrouped..upload_sol(next, through) { not mission.has_time_for(sol) }
@@ -102,29 +100,24 @@ pub fn schedule(mission: Mission, through: PlannedSol) -> List<Group> {
     invariant 0 <= previous < ungrouped
     invariant every sol in previous..upload_sol(next, through) {
       last_upload(mission, sol) == previous
+        and last_plan(mission, sol) == last_plan(mission, previous)
     }
 
     invariant every sol in ungrouped..upload_sol(next, through) { plan_for(mission, sol) is none }
-    invariant every group in groups {
-      if group.plan is not none { group.first <= previous }
+    invariant if next is some(coming) {
+      every group in groups { has_data_before(group, coming.plan.data_sol) }
     }
 
-    invariant no_plan_is_stale(mission, groups)
+    invariant data_gets_newer(groups)
 
-    // The plan in hand shows that one can be made, so the rules put an upload on this sol too.
-    prove can_plan(mission, previous, upload.sol)
-    prove last_upload(mission, upload.sol) == upload.sol
+    // The plan in hand is the best that can be made, so the rules put it up on this sol too.
+    proof best_plan_goes_up(mission, upload.sol, upload.plan)
     if ungrouped < upload.sol {
       groups.push(Group { first: ungrouped, last: upload.sol - 1, plan: none })
     }
 
-    next = next_upload(mission, upload.sol + 1, through)
+    next = next_upload(mission, upload.plan, upload.sol + 1, through)
     proof no_upload_between(mission, upload.sol, upload_sol(next, through))
-
-    // Shifts can't overlap, because the next one waits for data that comes after this deadline.
-    prove if upload.sol < through {
-      mission.window_closes(upload.sol) <= mission.window_opens(upload.sol + 1)
-    }
 
     ungrouped = min(upload_sol(next, through), upload.sol + mission.max_plan_sols)
     prove upload.sol < ungrouped and are_consecutive(groups)

@@ -21,15 +21,15 @@ fn office(hours: Str, shift_hours: Int = 8) -> Mission {
   round_mission(6, 0, staff_with([hours], shift_hours))
 }
 
-test "sols that are on time get a plan each, and late ones go in pairs" {
+test "sols that are on time get a plan each, and so do late ones, from the data before" {
   expect outline(schedule(office("08:00-20:00"), 26))
-    == "1 2 3 4 5 6 7 8 9-10 11-12 13-14 15-16 17-18 19-20 21-22 23 24 25 26"
+    == "1 2 3 4 5 6 7 8 9-10 11 12 13 14 15 16 17 18 19 20 21 22 23 24 25 26"
 }
 
 test "data that misses a deadline is planned the next morning, for the deadline after" {
   group = schedule(office("08:00-20:00"), 26)[9]
   shift = Shift { start: utc("2027-01-14 08:00"), end: utc("2027-01-14 16:00") }
-  expect group == Group { first: 11, last: 12, plan: Plan { shift, data_sol: 9 } }
+  expect group == Group { first: 11, last: 11, plan: Plan { shift, data_sol: 9 } }
 }
 
 test "Friday's plan holds the weekend" {
@@ -51,7 +51,7 @@ test "sols before the first shift are uncovered, and that shift has the newest d
 test "the landing sol's data is used, even if it comes before that sol's deadline time" {
   // Six Mars hours never leave time for a shift, so each plan is from the sol before.
   groups = schedule(round_mission(14, 20, staff_with(["07:00-20:00"], 8)), 4)
-  expect outline(groups) == "1-2 3-4"
+  expect outline(groups) == "1 2 3 4"
   shift = Shift { start: utc("2027-01-05 07:00"), end: utc("2027-01-05 15:00") }
   expect groups[0].plan == Plan { shift, data_sol: 0 }
 }
@@ -61,7 +61,12 @@ test "if no shift ever fits, every sol is uncovered" {
 }
 
 test "a shift that's longer than a sol never overlaps the next" {
-  expect outline(schedule(office("00:00-24:00", 30), 8)) == "(1) 2-3 4-5 6-7 8"
+  groups = schedule(office("00:00-24:00", 30), 8)
+  expect outline(groups) == "(1) 2 3 4-5 6 7 8"
+
+  // Each starts as the last one ends, since newer data has come by then.
+  starts = groups.filter_map(group => group.plan?.shift.start)
+  expect starts == List.filled_by(6, count => utc("2027-01-04 06:10") + count * 30 * 60)
 }
 
 // A small world for the model.
@@ -154,21 +159,21 @@ fn World.model(self, sols: Int) -> List<(Int, Plan)?> {
 
   var result = List<(Int, Plan)?>()
   var current: (Int, Plan)? = none
-  var waiting_since: Int? = first_arrival
+  var new_data_arrives = first_arrival, last_shift_ends = start
   for sol in 1..=sols {
     deadline = start + sol * sol_length + @deadline_time * @length_ms()
     var arrival = first_arrival
     while arrival + sol_length < deadline { arrival += sol_length }
-    oldest = waiting_since else arrival
-    waiting_since = oldest
+    ready = max(new_data_arrives, last_shift_ends)
 
     in_time = shifts.filter(shift => shift.end * minute_length <= deadline)
     chosen = in_time.first_where(shift => shift.start * minute_length >= arrival)
-      else in_time.first_where(shift => shift.start * minute_length >= oldest)
+      else in_time.first_where(shift => shift.start * minute_length >= ready)
     if chosen is some(shift) {
       data_sol = (shift.start * minute_length - first_arrival) / sol_length
       current = (sol, Plan { shift, data_sol })
-      waiting_since = none
+      new_data_arrives = first_arrival + (data_sol + 1) * sol_length
+      last_shift_ends = shift.end * minute_length
     }
 
     if current is some((first, _)) and sol - first >= @max_plan_sols { current = none }

@@ -1,20 +1,27 @@
 // Lemmas that link the exact instants of the rules to the whole minutes that the code works in.
 part of schedule
 
-proof fn new_data_begins(mission: Mission, from: PlannedSol) {
-  claim every data_sol: Sol {
-    is_new(mission, from - 1, data_sol) == (data_sol >= oldest_new_data(mission, from))
+// The previous plan was done by its own deadline, so it's never in the way of a sol that's on time.
+proof fn own_data_is_new(mission: Mission, previous: Plan?, from: PlannedSol) {
+  require if previous is some(plan) { from > 1 and is_workable(mission, from - 1, plan) }
+  claim if previous is some(plan) {
+    plan.data_sol < mission.data_for(from).sol and plan.shift.end <= mission.window_opens(from)
   }
 }
 
 // Any plan that's possible is among those that `earliest_shift` searches.
-proof fn possible_plans_are_searched(mission: Mission, from: PlannedSol, through: PlannedSol) {
+proof fn possible_plans_are_searched(
+  mission: Mission,
+  previous: Plan?,
+  from: PlannedSol,
+  through: PlannedSol,
+) {
+  require if previous is some(plan) { plan.data_sol < max_sol }
   claim every sol in from..=through {
     every plan: Plan {
-      if is_possible(mission, from - 1, sol, plan) {
-        mission.data_arrives(oldest_new_data(mission, from))
-            <= mission.data_arrives(plan.data_sol)
-            <= plan.shift.start
+      if is_possible(mission, previous, sol, plan) {
+        ready_after(mission, previous) <= plan.shift.start
+          and mission.data_arrives(plan.data_sol) <= plan.shift.start
           and plan.shift.start + mission.staff.shift_minutes
             <= mission.window_closes(sol)
             <= mission.window_closes(through)
@@ -24,10 +31,22 @@ proof fn possible_plans_are_searched(mission: Mission, from: PlannedSol, through
   }
 }
 
+// A sol has just one best plan, so any that's found is the one that the rules put up.
+proof fn best_plan_goes_up(mission: Mission, sol: PlannedSol, plan: Plan) {
+  require is_best_plan(mission, last_plan(mission, sol - 1), sol, plan)
+  claim last_upload(mission, sol) == sol and last_plan(mission, sol) == plan
+}
+
 // If each sol gets a plan whenever it can, the last upload stays put while no sol can.
 proof fn no_upload_between(mission: Mission, previous: Sol, until: Int) {
   require previous < until <= max_sol + 1
   require last_upload(mission, previous) == previous
-  require every sol in previous + 1..until { not can_plan(mission, previous, sol) }
-  claim every sol in previous..until { last_upload(mission, sol) == previous }
+  require every sol in previous + 1..until {
+    not can_plan(mission, last_plan(mission, previous), sol)
+  }
+
+  claim every sol in previous..until {
+    last_upload(mission, sol) == previous
+      and last_plan(mission, sol) == last_plan(mission, previous)
+  }
 }

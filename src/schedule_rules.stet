@@ -25,30 +25,20 @@ spec fn names_newest_data(mission: Mission, plan: Plan) -> Bool {
   }
 }
 
-// Whether this data wasn't there yet when the last plan was due. `previous` is that plan's first
-// sol, or 0 if there has been no plan.
-spec fn is_new(mission: Mission, previous: Sol, data_sol: Sol) -> Bool {
-  previous == 0 or deadline(mission, previous) <= arrival(mission, data_sol)
+// Whether this plan has newer data than the previous one, and its shift starts once that one's has
+// ended. The first plan may have any data.
+spec fn follows(previous: Plan?, plan: Plan) -> Bool {
+  before = previous else return true
+  before.data_sol < plan.data_sol and before.shift.end <= plan.shift.start
 }
 
-spec fn is_possible(mission: Mission, previous: Sol, sol: PlannedSol, plan: Plan) -> Bool {
-  is_workable(mission, sol, plan) and is_new(mission, previous, plan.data_sol)
+spec fn is_possible(mission: Mission, previous: Plan?, sol: PlannedSol, plan: Plan) -> Bool {
+  is_workable(mission, sol, plan) and follows(previous, plan)
 }
 
-// Whether any plan at all could be made from new data, in time for this sol.
-spec fn can_plan(mission: Mission, previous: Sol, sol: PlannedSol) -> Bool {
+// Whether any plan at all could follow the previous one, in time for this sol.
+spec fn can_plan(mission: Mission, previous: Plan?, sol: PlannedSol) -> Bool {
   any plan: Plan { is_possible(mission, previous, sol, plan) }
-}
-
-// The last sol up to this one on which a plan goes up, if each sol gets a plan whenever it can.
-// It's 0 before the first plan. It doesn't depend on how far the schedule runs, or which sols are
-// shown.
-pub spec fn last_upload(mission: Mission, sol: Sol) -> Sol {
-  claim result <= sol
-
-  if sol == 0 { return 0 }
-  previous = last_upload(mission, sol - 1)
-  if can_plan(mission, previous, sol) { sol } else { previous }
 }
 
 // Whether the plan has its sol's own data, if that comes in time.
@@ -59,7 +49,7 @@ spec fn is_fresh(mission: Mission, sol: PlannedSol, plan: Plan) -> Bool {
 // Whether this is the plan that the rules give this sol: a possible one, with the sol's own data if
 // that comes in time, whose shift starts as early as any such plan's, and which names its data
 // truly.
-pub spec fn is_best_plan(mission: Mission, previous: Sol, sol: PlannedSol, plan: Plan) -> Bool {
+pub spec fn is_best_plan(mission: Mission, previous: Plan?, sol: PlannedSol, plan: Plan) -> Bool {
   is_possible(mission, previous, sol, plan)
     and is_fresh(mission, sol, plan)
     and names_newest_data(mission, plan)
@@ -70,9 +60,53 @@ pub spec fn is_best_plan(mission: Mission, previous: Sol, sol: PlannedSol, plan:
     }
 }
 
+// Finds that plan, by trying every start with every sol's data.
+spec fn best_plan(mission: Mission, previous: Plan?, sol: PlannedSol) -> Plan? {
+  claim if result is some(plan) { is_best_plan(mission, previous, sol, plan) }
+  claim if result is none {
+    every plan: Plan { not is_best_plan(mission, previous, sol, plan) }
+  }
+
+  for start in first_minute..last_minute + 1 - mission.staff.shift_minutes {
+    invariant every plan: Plan {
+      if is_best_plan(mission, previous, sol, plan) { start <= plan.shift.start }
+    }
+
+    for data_sol in 0..max_sol + 1 {
+      invariant every plan: Plan {
+        if is_best_plan(mission, previous, sol, plan) and plan.shift.start == start {
+          data_sol <= plan.data_sol
+        }
+      }
+
+      tried = Plan { shift: Shift { start, end: start + mission.staff.shift_minutes }, data_sol }
+      if is_best_plan(mission, previous, sol, tried) { return tried }
+    }
+  }
+
+  none
+}
+
+// The last plan that has gone up by this sol, if each sol gets a plan whenever it can. It doesn't
+// depend on how far the schedule runs, or which sols are shown.
+pub spec fn last_plan(mission: Mission, sol: Sol) -> Plan? {
+  if sol == 0 { return none }
+  previous = last_plan(mission, sol - 1)
+  best_plan(mission, previous, sol) else previous
+}
+
+// The last sol up to this one for which a new plan can be made, or 0 before the first plan.
+spec fn last_upload(mission: Mission, sol: Sol) -> Sol {
+  claim result <= sol
+
+  if sol == 0 { return 0 }
+  previous = last_plan(mission, sol - 1)
+  if can_plan(mission, previous, sol) { sol } else { last_upload(mission, sol - 1) }
+}
+
 spec fn is_sound(mission: Mission, group: Group) -> Bool {
   plan = group.plan else return true
-  is_best_plan(mission, last_upload(mission, group.first - 1), group.first, plan)
+  is_best_plan(mission, last_plan(mission, group.first - 1), group.first, plan)
     and group.last - group.first < mission.max_plan_sols
 }
 
@@ -118,13 +152,16 @@ spec fn shifts_are_apart(groups: [Group]) -> Bool {
   }
 }
 
-// Whether no plan is made from data that was already there when an earlier plan was due.
-spec fn no_plan_is_stale(mission: Mission, groups: [Group]) -> Bool {
+spec fn has_data_before(group: Group, data_sol: Int) -> Bool {
+  plan = group.plan else return true
+  plan.data_sol < data_sol
+}
+
+// Whether each plan is made from newer data than any before it.
+spec fn data_gets_newer(groups: [Group]) -> Bool {
   every later in 0..groups.size {
     every earlier in 0..later {
-      if groups[later].plan is some(plan) and groups[earlier].plan is not none {
-        deadline(mission, groups[earlier].first) <= arrival(mission, plan.data_sol)
-      }
+      if groups[later].plan is some(plan) { has_data_before(groups[earlier], plan.data_sol) }
     }
   }
 }

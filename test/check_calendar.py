@@ -142,17 +142,17 @@ def plan_by_the_rules(mission):
     """Follows README.md's four rules. Returns the late sols, and each plan's start and sols."""
     last_sol = mission.first_sol + mission.sols + mission.max_plan
     find, late, plans = shift_finder(mission, last_sol), set(), []
-    new_data = mission.exact(0, mission.data)
+    new_data, last_end = mission.exact(0, mission.data), -math.inf
     for sol in range(1, last_sol + 1):
         opens, closes = mission.window(sol)
         start = find(opens, closes)
         if start is None:
             late.add(sol)
-            start = find(new_data, closes)
+            start = find(max(new_data, last_end), closes)
         if start is not None:
             plans.append((start, [sol]))
-            while new_data < mission.exact(sol, mission.deadline):
-                new_data += mission.sol_minutes
+            new_data = mission.exact(mission.newest_data(start) + 1, mission.data)
+            last_end = start + mission.shift
         elif plans and len(plans[-1][1]) < mission.max_plan:
             plans[-1][1].append(sol)
     return late, plans
@@ -160,17 +160,17 @@ def plan_by_the_rules(mission):
 
 def check_no_harm(mission, calendar, plans, summary):
     """Checks what must never happen, from the printed text and without the rules for planning."""
-    listed, previous_end, previous_due = [], -math.inf, -math.inf
+    listed, previous_end, previous_arrival = [], -math.inf, -math.inf
     for name, data, starts, ends, on_mars in plans:
         begin, end = mission.minute_of(starts), mission.minute_of(ends)
         arrival = mission.exact(int(data[4:]), mission.data)
         due = mission.exact(sols_in(name)[0], mission.deadline)
-        assert previous_due <= arrival and max(arrival, previous_end) <= begin, name
+        assert previous_arrival < arrival and max(arrival, previous_end) <= begin, name
         assert begin + mission.shift == end <= due, name
         assert all(mission.is_permitted(minute) for minute in range(begin, end)), name
         assert on_mars == f"{mission.mars(begin)} to {mission.mars(end)}", name
         listed += [(sol, name) for sol in sols_in(name)]
-        previous_end, previous_due = end, due
+        previous_end, previous_arrival = end, arrival
 
     for run in re.findall(r"[\d-]+", summary[1]):
         listed += [(sol, "UNCOVERED") for sol in sols_in(run)]
