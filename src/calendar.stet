@@ -77,7 +77,9 @@ pub fn Calendar.new(mission: Mission, sols: Sols) -> Calendar {
     invariant every listed in plans { listed.sols.last <= sols_in(groups[..at]) }
     invariant every listed in plans {
       every later in at..groups.size {
-        if groups[later].plan is some(plan) { listed.plan.shift.end <= plan.shift.start }
+        if groups[later].plan is some(plan) {
+          listed.plan.shift.end <= plan.shift.start and listed.plan.data_sol < plan.data_sol
+        }
       }
     }
 

@@ -24,12 +24,14 @@ spec fn is_uncovered(mission: Mission, run: Sols) -> Bool {
   every sol in run.first..=run.last { plan_for(mission, sol) is none }
 }
 
-// Whether no two plans share a sol, even one that isn't shown, or a minute of their shifts.
+// Whether no two plans share a sol, even one that isn't shown, or a minute of their shifts, and
+// each has newer data than those before it.
 spec fn are_in_order(plans: [ListedPlan]) -> Bool {
   every later in 0..plans.size {
     every earlier in 0..later {
       plans[earlier].sols.last < plans[later].sols.first
         and plans[earlier].plan.shift.end <= plans[later].plan.shift.start
+        and plans[earlier].plan.data_sol < plans[later].plan.data_sol
     }
   }
 }

@@ -67,7 +67,7 @@ pub fn schedule(mission: Mission, through: PlannedSol) -> List<Group> {
   claim every group in result { holds_its_own_sols(mission, group) }
   claim are_consecutive(result) and shifts_are_apart(result)
   claim result.last()?.last == through
-  claim data_gets_newer(result)
+  claim data_gets_newer(result) and no_plan_is_missed(mission, result)
 
   // No sol is left uncovered while the plan before it has room.
   claim every at in 1..result.size {
@@ -108,7 +108,11 @@ pub fn schedule(mission: Mission, through: PlannedSol) -> List<Group> {
       every group in groups { has_data_before(group, coming.plan.data_sol) }
     }
 
-    invariant data_gets_newer(groups)
+    invariant data_gets_newer(groups) and no_plan_is_missed(mission, groups)
+    invariant groups.last()?.plan == last_plan(mission, previous)
+    invariant every sol in ungrouped..upload_sol(next, through) {
+      not can_plan(mission, last_plan(mission, previous), sol)
+    }
 
     // The plan in hand is the best that can be made, so the rules put it up on this sol too.
     proof best_plan_goes_up(mission, upload.sol, upload.plan)

@@ -166,6 +166,17 @@ spec fn data_gets_newer(groups: [Group]) -> Bool {
   }
 }
 
+// Whether a sol goes without a plan of its own only if none could follow the last plan in the list.
+// This goes by the plans that were made, and not by `last_plan`.
+spec fn no_plan_is_missed(mission: Mission, groups: [Group]) -> Bool {
+  every at, group in groups {
+    latest = group.plan else groups[..at].last()?.plan
+    every sol in group.first..=group.last {
+      if group.plan is none or sol > group.first { not can_plan(mission, latest, sol) }
+    }
+  }
+}
+
 spec fn times_listed(groups: [Group], sol: Int) -> Int {
   groups.count(group => group.first <= sol <= group.last)
 }
