@@ -207,9 +207,17 @@ def check_rules(mission, calendar, plans, summary, seen):
         "Uncovered: " + (", ".join(map(name_of, runs)) or "none"),
     ]
 
+    # Each late sol's plan, after the one before it.
+    pairs = [(before, plan) for before, plan in zip(wanted, wanted[1:]) if plan[1][0] in late]
     kinds = {
         "on time": any(sol not in late for sol in shown),
         "a plan from older data": any(sols[0] in late for _, sols in wanted),
+        "a plan from data that came before the last plan was due": any(
+            mission.exact(mission.newest_data(start), mission.data)
+            < mission.exact(earlier_sols[0], mission.deadline)
+            for (_, earlier_sols), (start, _) in pairs),
+        "a late sol's shift that starts as the last one ends": any(
+            start == earlier_start + mission.shift for (earlier_start, _), (start, _) in pairs),
         "a plan that begins before the first sol": any(sols[0] < shown[0] for sols in together),
         "a plan that ends after the last sol": any(sols[-1] > shown[-1] for sols in together),
         "uncovered between plans": bool(runs and wanted),
