@@ -5,6 +5,7 @@ import ./hours { Hours }
 import ./mars { Clock }
 import ./mission { Mission }
 import ./staff { Staff }
+import ./varying { Varying }
 
 pub fn instant(text: Str) -> time.Timestamp {
   time.Timestamp.parse(text) catch _ { panic("a test has a bad timestamp") }
@@ -16,6 +17,7 @@ pub fn utc(text: Str) -> Int { instant("{text}:00Z").moment().seconds() / 60 }
 pub fn staff_with(written: [Str], shift_hours: Int, zone_name: Str = "UTC") -> Staff {
   Staff {
     periods: written.flat_map(text => (Hours.read(text) else panic("bad hours")).periods),
+    is_day_off: Varying(false),
     zone: tzdata.load(zone_name) else panic("no such zone"),
     shift_minutes: shift_hours * 60,
   }

@@ -1,7 +1,7 @@
 // The staff's permitted hours, as a weekly pattern on the wall clock. It knows nothing of zones.
 import ./clock_face
 
-const minutes_per_day = 24 * 60
+pub const minutes_per_day = 24 * 60
 pub const minutes_per_week = 7 * minutes_per_day
 
 type Weekday = mon | tue | wed | thu | fri | sat | sun

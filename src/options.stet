@@ -9,6 +9,7 @@ import ./hours { Hours }
 import ./mars { Clock, MarsTime, SolLength, TimeOfSol }
 import ./mission { Mission, PlannedSol, SolCount }
 import ./staff { DatedMinute, ShiftLength, Staff, first_minute, last_minute, moment }
+import ./varying { Varying }
 
 // Fits Earth planning shifts between a lander's data arrivals and its command deadlines.
 pub data Options {
@@ -88,6 +89,7 @@ pub fn Options.request(self) -> Request {
 
   staff = Staff {
     periods: @hours.flat_map(written => written.periods),
+    is_day_off: Varying(false),
     zone: tzdata.load(@zone) else fail Problem.unknown_zone,
     shift_minutes: ShiftLength.of(@shift / 1m) else fail Problem.shift_too_long,
   }

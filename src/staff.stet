@@ -1,8 +1,10 @@
 // Finds when the staff can work a shift. A minute is permitted if the clock on their wall shows a
-// permitted time during it, which settles what happens on the nights when the clocks change.
+// permitted time during it, and a date that isn't a day off. That settles what happens on the
+// nights when the clocks change.
 import zone { Zone }
-import ./hours { Period, TimeOfWeek, minutes_per_week }
+import ./hours { Period, TimeOfWeek, minutes_per_day, minutes_per_week }
 import ./mars { Minute }
+import ./varying { Range, Varying }
 
 // Minutes are counted from 1 January 1970, which was a Thursday.
 const epoch_in_week = 3 * 24 * 60
@@ -14,28 +16,42 @@ pub type DatedMinute = Minute where first_minute <= it <= last_minute
 
 pub type ShiftLength = Int where 1 <= it <= last_minute - first_minute
 
-pub data Staff { periods: List<Period>, zone: Zone, shift_minutes: ShiftLength }
+pub data Staff {
+  periods: List<Period>,
+  is_day_off: Varying<Bool>,  // by the day's number, counted from 1 January 1970
+  zone: Zone,
+  shift_minutes: ShiftLength,
+}
 
 // The minute `end` is the first one after the shift.
 pub data Shift { start: DatedMinute, end: DatedMinute }
 
 pub fn moment(minute: DatedMinute) -> Moment { Moment.from_seconds(minute * 60) }
 
-fn Staff.wall_clock(self, minute: DatedMinute) -> TimeOfWeek {
-  // It's the zone's own weekday and time of day, wherever there's a local date.
+// Returns what the clock on the wall shows, in minutes since it showed the beginning of 1970.
+fn Staff.wall_clock(self, minute: DatedMinute) -> Int {
+  // It's the zone's own date, weekday and time of day, wherever there's a local date.
   spec local = @zone.to_local(moment(minute))
   spec local_seconds = minute * 60 + @zone.offset_at(moment(minute)).seconds
   claim if first_minute * 60 <= local_seconds <= last_minute * 60 {
-    result == ((local.date.weekday() - 1) * 24 + local.time.hour) * 60 + local.time.minute
+    time_of_week(result)
+      == ((local.date.weekday() - 1) * 24 + local.time.hour) * 60 + local.time.minute
   }
 
-  offset = @zone.offset_at(moment(minute)).seconds.floor_div(60)
-  (minute + offset + epoch_in_week).floor_mod(minutes_per_week)
+  claim if first_minute * 60 <= local_seconds <= last_minute * 60 {
+    day_number(result) == local.date.day_number()
+  }
+
+  minute + @zone.offset_at(moment(minute)).seconds.floor_div(60)
 }
+
+fn time_of_week(shown: Int) -> TimeOfWeek { (shown + epoch_in_week).floor_mod(minutes_per_week) }
+fn day_number(shown: Int) -> Int { shown.floor_div(minutes_per_day) }
 
 pub spec fn Staff.may_work(self, minute: Int) -> Bool {
   first_minute <= minute <= last_minute
-    and any period in @periods { period.covers(@wall_clock(minute)) }
+    and not @is_day_off.on(day_number(@wall_clock(minute)))
+    and any period in @periods { period.covers(time_of_week(@wall_clock(minute))) }
 }
 
 // Whether every minute of a shift that starts then is permitted.
@@ -52,9 +68,7 @@ pub spec fn Staff.has_time(self, from: Int, by: Int) -> Bool {
 fn Staff.next_clock_change(self, after: DatedMinute, limit: DatedMinute) -> DatedMinute {
   require after < limit
   claim after < result <= limit
-  claim every minute in after..result {
-    @wall_clock(minute) == (@wall_clock(after) + minute - after) % minutes_per_week
-  }
+  claim every minute in after..result { @wall_clock(minute) == @wall_clock(after) + minute - after }
 
   change = @zone.next_change(moment(after)) else return limit
   min(change.micros().ceil_div(60_000_000), limit)
@@ -66,11 +80,17 @@ fn Staff.stretch(self, from: DatedMinute, limit: DatedMinute) -> (Bool, DatedMin
   claim from < result.1 <= limit
   claim every minute in from..result.1 { @may_work(minute) == result.0 }
 
-  now = @wall_clock(from)
+  shown = @wall_clock(from)
   var end = @next_clock_change(from, limit)
-  spec clock_change = end
+
+  days = Range { first: day_number(shown), last: day_number(shown + end - 1 - from) }
+  end = min(end, from + (@is_day_off.steady_through(days) + 1) * minutes_per_day - shown)
+  if @is_day_off.on(days.first) { return (false, end) }
+
+  now = time_of_week(shown)
+  spec working_days_end = end
   for at, period in @periods {
-    invariant from < end <= clock_change
+    invariant from < end <= working_days_end
     invariant every seen in @periods[..at] { end <= from + seen.steady_for(now) }
 
     end = min(end, from + period.steady_for(now))

@@ -43,3 +43,32 @@ test "a shift doesn't run through forbidden minutes that the clocks repeat" {
   team = staff_with(["01:30-10:00"], 8, "America/Los_Angeles")
   expect team.starts("2027-11-07 08:00", "2027-11-08 00:00") == utc("2027-11-07 09:30")
 }
+
+fn Staff.off(take self, first: Str, last: Str) -> Staff {
+  days = Range { first: day_number(utc("{first} 00:00")), last: day_number(utc("{last} 00:00")) }
+  @is_day_off.set(days, true)
+  self
+}
+
+test "a shift waits out days off, both ends included" {
+  team = staff_with(["08:00-20:00"], 8).off("2027-01-05", "2027-01-07")
+  expect team.starts("2027-01-04 12:00", "2027-01-20 00:00") == utc("2027-01-04 12:00")
+  expect team.starts("2027-01-04 12:01", "2027-01-20 00:00") == utc("2027-01-08 08:00")
+}
+
+test "night hours are cut at the staff's midnight, on both sides of a day off" {
+  team = staff_with(["20:00-04:00"], 4, "Asia/Tokyo").off("1969-12-30", "1969-12-30")
+  expect team.starts("1969-12-29 11:00", "1970-01-20 00:00") == utc("1969-12-29 11:00")
+  expect team.starts("1969-12-29 11:01", "1970-01-20 00:00") == utc("1969-12-30 15:00")
+}
+
+test "a day off that the clocks go back into counts again" {
+  // At 00:01 on 7 November, which was 02:31 in UTC, the clocks went back to 23:01 on the 6th.
+  team = staff_with(["00:00-24:00"], 1, "America/St_Johns").off("2010-11-06", "2010-11-06")
+  expect team.starts("2010-11-06 12:00", "2010-11-20 00:00") == utc("2010-11-07 03:30")
+}
+
+test "a day off that the clocks skip takes no time" {
+  team = staff_with(["00:00-24:00"], 8, "Pacific/Apia").off("2011-12-30", "2011-12-30")
+  expect team.starts("2011-12-30 06:00", "2012-01-20 00:00") == utc("2011-12-30 06:00")
+}
