@@ -2,22 +2,39 @@
 import cli
 import io
 import ./calendar { Calendar }
+import ./exceptions { BadLine }
 import ./layout
-import ./options { Options }
+import ./options { Options, Problem }
+
+// With no file, there are no exceptions, just as with an empty one.
+fn contents_of(file: cli.File?) -> List<u8> {
+  if file is some(given) { io.read(given.path()) } else { [] }
+}
 
 fn main() -> u8 {
-  // What's printed is the calendar for the options that were read, and nothing else.
+  // What's printed is the calendar for the options and exceptions that were read, and nothing else.
   claim if result == 0 {
     any cli.read<Options>(_, _, _, _, _) returned read {
-      read.request() returns asked
-        and io.printed()
-          == read.heading() + "\n" + layout.text(asked.mission, Calendar(asked.mission, asked.sols))
+      any contents_of(_) returned contents {
+        read.request(exceptions.read(contents)) returns asked
+          and io.printed()
+            == read.heading()
+              + "\n"
+              + layout.text(asked.mission, Calendar(asked.mission, asked.sols))
+      }
     }
   }
 
   given = cli.read<Options>("solshift", reject_repeats: true) catch e { return cli.report(e) }
-  request = given.request() catch problem {
-    return cli.report(cli.invalid("solshift", problem.message))
+  contents = contents_of(given.exceptions) catch e {
+    return io.report(2, "solshift: --except can't be read: {e}")
+  }
+
+  request = given.request(exceptions.read(contents)) catch e {
+    return match e {
+      Problem(problem) => cli.report(cli.invalid("solshift", problem.message))
+      BadLine(bad) => io.report(2, "solshift: --except, line {bad.number}: {bad.mistake.message}")
+    }
   }
 
   io.with_stdout(add => {

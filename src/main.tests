@@ -1,5 +1,5 @@
 // These tests run the real main on a simulated machine.
-import server/scenarios { CommandResult, run_command }
+import server/scenarios { CommandResult, run_command, write_file }
 
 const usual: List<(Text, Text)> = [
   ("sol-length", "88775.244147"),
@@ -332,7 +332,7 @@ test "mistaken options are refused" with scenarios {
 test "--help says of each option that it's required, or else what its default is" with scenarios {
   with_tool(() => {
     listed = run_command("--help").stdout.lines().filter(line => line.starts_with("  --"))
-    expect listed.size == 10
+    expect listed.size == 11
     for line in listed {
       is_required = usual.any(((name, _)) => line.starts_with("  --{name} "))
       expect line.contains(if is_required { "(required)" } else { "by default)" })
@@ -351,6 +351,7 @@ test "any option but --hours is refused if it's given twice" with scenarios {
     ("max-plan", "3"),
     ("first-sol", "1"),
     ("sols", "1"),
+    ("except", "except.txt"),
   )
   with_tool(() => {
     expect solshift("--{name} {value} --{name} {value}") == refused("--{name} was given twice")
@@ -405,5 +406,103 @@ test "extreme options give a calendar or a refusal, and never a crash" with scen
     )
     is_too_late = length != "86400" and start.starts_with("9999")
     expect result.exit_code == if is_too_late { 2 } else { 0 }
+  })
+}
+
+test "no shift is worked at Thanksgiving, and the heading names the file" with scenarios {
+  with_tool(() => {
+    write_file(
+      "except.txt",
+      "# Thanksgiving\noff 2027-11-25..2027-11-26\noff 2027-11-26  # given twice, which is harmless\n",
+    )
+    options = "--hours 'mon-fri 07:00-20:00' --zone America/Los_Angeles --first-sol 313"
+    expect solshift("{options} --sols 10 --except except.txt").stdout == """
+      Sol 0 begins at 2027-01-04T00:00:00Z, and a sol lasts 88775.244147 seconds.
+      On Mars, data arrives at 16:00, for commands that are due at the next 09:30.
+      On Earth (America/Los_Angeles), a shift takes 8h00m within mon-fri 07:00-20:00.
+      A plan holds at most 3 sols.
+      Exceptions come from except.txt.
+
+      Sol  Sol begins                Data for it arrives       Commands due              Data  Plan
+      313  Sun 2027-11-21 06:30 PST  Sat 2027-11-20 22:18 PST  Sun 2027-11-21 16:16 PST  LATE  312-313
+      314  Mon 2027-11-22 07:10 PST  Sun 2027-11-21 22:58 PST  Mon 2027-11-22 16:56 PST  ok    314
+      315  Tue 2027-11-23 07:50 PST  Mon 2027-11-22 23:37 PST  Tue 2027-11-23 17:35 PST  ok    315
+      316  Wed 2027-11-24 08:29 PST  Wed 2027-11-24 00:17 PST  Wed 2027-11-24 18:15 PST  ok    316-318
+      317  Thu 2027-11-25 09:09 PST  Thu 2027-11-25 00:57 PST  Thu 2027-11-25 18:54 PST  LATE  316-318
+      318  Fri 2027-11-26 09:48 PST  Fri 2027-11-26 01:36 PST  Fri 2027-11-26 19:34 PST  LATE  316-318
+      319  Sat 2027-11-27 10:28 PST  Sat 2027-11-27 02:16 PST  Sat 2027-11-27 20:14 PST  LATE  UNCOVERED
+      320  Sun 2027-11-28 11:07 PST  Sun 2027-11-28 02:55 PST  Sun 2027-11-28 20:53 PST  LATE  UNCOVERED
+      321  Mon 2027-11-29 11:47 PST  Mon 2027-11-29 03:35 PST  Mon 2027-11-29 21:33 PST  ok    321
+      322  Tue 2027-11-30 12:27 PST  Tue 2027-11-30 04:14 PST  Tue 2027-11-30 22:12 PST  ok    322
+
+      Plan     Data from  Shift starts              Shift ends                On Mars
+      312-313  sol 310    Fri 2027-11-19 07:00 PST  Fri 2027-11-19 15:00 PST  sol 311 01:45 to sol 311 09:32
+      314      sol 313    Mon 2027-11-22 07:00 PST  Mon 2027-11-22 15:00 PST  sol 313 23:49 to sol 314 07:36
+      315      sol 314    Tue 2027-11-23 07:00 PST  Tue 2027-11-23 15:00 PST  sol 314 23:11 to sol 315 06:58
+      316-318  sol 315    Wed 2027-11-24 07:00 PST  Wed 2027-11-24 15:00 PST  sol 315 22:32 to sol 316 06:19
+      321      sol 320    Mon 2027-11-29 07:00 PST  Mon 2027-11-29 15:00 PST  sol 320 19:20 to sol 321 03:07
+      322      sol 321    Tue 2027-11-30 07:00 PST  Tue 2027-11-30 15:00 PST  sol 321 18:41 to sol 322 02:28
+
+      Planned together: 312-313, 316-318
+      Uncovered: 319-320
+
+      """
+  })
+}
+
+test "a day off cuts the night hours at midnight, as the clocks go forward" with scenarios {
+  with_tool(() => {
+    write_file("except.txt", "off 2027-03-14\n")
+    options = "--sol-length 86400 --start 2027-03-11T08:00:00Z --data 20:00 --deadline 09:00 --hours 20:00-08:00"
+    expect calendar_for(
+      "{options} --zone America/Los_Angeles --shift 360m --max-plan 1 --sols 5 --except except.txt"
+    ) == """
+      Sol  Sol begins                Data for it arrives       Commands due              Data  Plan
+        1  Fri 2027-03-12 00:00 PST  Thu 2027-03-11 20:00 PST  Fri 2027-03-12 09:00 PST  ok    1
+        2  Sat 2027-03-13 00:00 PST  Fri 2027-03-12 20:00 PST  Sat 2027-03-13 09:00 PST  ok    2
+        3  Sun 2027-03-14 00:00 PST  Sat 2027-03-13 20:00 PST  Sun 2027-03-14 10:00 PDT  LATE  UNCOVERED
+        4  Mon 2027-03-15 01:00 PDT  Sun 2027-03-14 21:00 PDT  Mon 2027-03-15 10:00 PDT  ok    4
+        5  Tue 2027-03-16 01:00 PDT  Mon 2027-03-15 21:00 PDT  Tue 2027-03-16 10:00 PDT  ok    5
+
+      Plan  Data from  Shift starts              Shift ends                On Mars
+      1     sol 0      Thu 2027-03-11 20:00 PST  Fri 2027-03-12 02:00 PST  sol 0 20:00 to sol 1 02:00
+      2     sol 1      Fri 2027-03-12 20:00 PST  Sat 2027-03-13 02:00 PST  sol 1 20:00 to sol 2 02:00
+      4     sol 3      Mon 2027-03-15 00:00 PDT  Mon 2027-03-15 06:00 PDT  sol 3 23:00 to sol 4 05:00
+      5     sol 4      Mon 2027-03-15 21:00 PDT  Tue 2027-03-16 03:00 PDT  sol 4 20:00 to sol 5 02:00
+
+      Planned together: none
+      Uncovered: 3
+
+      """
+  })
+}
+
+test "an empty file only adds to the heading, which has its name as it was given" with scenarios {
+  with_tool(() => {
+    write_file("no lines.txt", "")
+    with_file =
+      solshift("").stdout.replace("sols.\n", "sols.\nExceptions come from ./no lines.txt.\n")
+    expect solshift("--except './no lines.txt'") == CommandResult { stdout: with_file }
+  })
+}
+
+fn with_exceptions(lines: Str, options: Str = "") -> CommandResult {
+  write_file("except.txt", lines)
+  solshift("--except except.txt {options}")
+}
+
+fn bad_line(message: Str) -> CommandResult {
+  CommandResult { exit_code: 2, stderr: "solshift: --except, {message}\n" }
+}
+
+test "a file that can't be read, or has an impossible date, is refused" with scenarios {
+  with_tool(() => {
+    expect solshift("--except missing.txt") == CommandResult {
+      exit_code: 2,
+      stderr: "solshift: --except can't be read: \"missing.txt\": no such file or folder\n",
+    }
+
+    expect with_exceptions("off 2028-02-29\noff 2027-02-29\n", "--hours 'mon-fri 07:00-20:00'")
+      == bad_line("line 2: a date has to be a real one, written as 2027-11-25")
   })
 }

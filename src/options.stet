@@ -5,6 +5,7 @@ import tzdata
 import zone { Zone }
 import ./calendar { Sols, horizon }
 import ./clock_face
+import ./exceptions { Line }
 import ./hours { Hours }
 import ./mars { Clock, MarsTime, SolLength, TimeOfSol }
 import ./mission { Mission, PlannedSol, SolCount }
@@ -23,6 +24,7 @@ pub data Options {
   max_plan: SolCount = 3,     // the most sols that one plan can hold
   first_sol: PlannedSol = 1,  // the first sol to show
   sols: SolCount = 37,        // how many sols to show
+  exceptions: cli.File?,      // days off, changed passes and long plans (none by default)
 }
 
 pub Options is cli.Cli {
@@ -31,7 +33,8 @@ pub Options is cli.Cli {
   data_time as "--data HH:MM",
   deadline as "--deadline HH:MM",
   hours as "--hours HOURS",
-  zone as "--zone NAME"
+  zone as "--zone NAME",
+  exceptions as "--except FILE"
 }
 
 type SomeHours = List<Hours> where it.size > 0, "has to be given at least once"
@@ -73,7 +76,8 @@ spec fn Options.describe(self, mission: Mission) -> Bool {
     and mission.max_plan_sols == @max_plan
 }
 
-pub fn Options.request(self) -> Request {
+// `lines` are those of the file of exceptions.
+pub fn Options.request(self, lines: [Line]) -> Request {
   claim if succeeds { @describe(result.mission) }
   claim if succeeds {
     result.sols.first == @first_sol and result.sols.last - result.sols.first + 1 == @sols
@@ -94,13 +98,15 @@ pub fn Options.request(self) -> Request {
     shift_minutes: ShiftLength.of(@shift / 1m) else fail Problem.shift_too_long,
   }
 
-  mission = Mission {
+  var mission = Mission {
     clock: Clock(@start, @sol_length),
     data_time: @data_time.seconds,
     deadline_time: @deadline.seconds,
     staff,
     max_plan_sols: @max_plan,
   }
+
+  exceptions.apply(edit mission, lines)
 
   last = PlannedSol.of(@first_sol + @sols - 1) else fail Problem.out_of_dates
   sols = Sols { first: @first_sol, last }
@@ -146,11 +152,12 @@ pub fn Options.heading(self) -> Text {
   sol_length = @sol_length.text().without_trailing_zeros()
   shift = "{@shift / 1h}h{(@shift / 1m % 60).zero_pad(2)}m"
   hours = @hours.map(written => "{written}").join(" and ")
+  source = if @exceptions is some(file) { "Exceptions come from {file.text()}.\n" } else { "" }
   """
     Sol 0 begins at {@start}, and a sol lasts {sol_length} seconds.
     On Mars, data arrives at {@data_time}, for commands that are due at the next {@deadline}.
     On Earth ({@zone}), a shift takes {shift} within {hours}.
     A plan holds at most {@max_plan.with_noun("sol", "sols")}.
-
+    {source}
     """
 }
