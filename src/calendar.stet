@@ -4,6 +4,7 @@ part calendar_rules
 import ./mars { MarsTime, Minute, exact_minute, max_sol }
 import ./mission { Mission, PlannedSol }
 import ./schedule { Group, Plan, is_best_plan, last_plan, plan_for, schedule }
+import ./varying { Range }
 
 pub data Sols { first: PlannedSol, last: PlannedSol } where first <= last
 
@@ -27,8 +28,21 @@ pub data Calendar {
   uncovered: List<Sols>,
 }
 
-// The last sol that a plan for these sols could hold.
-pub fn horizon(mission: Mission, sols: Sols) -> Int { sols.last + mission.max_plan_sols - 1 }
+// The last sol that a plan for these sols could hold. A long plan that begins early may reach
+// further than one that begins on the last of them.
+pub fn horizon(mission: Mission, sols: Sols) -> Int {
+  claim every first in 1..=sols.last { first + mission.max_plan_sols.on(first) - 1 <= result }
+  claim any first in 1..=sols.last { first + mission.max_plan_sols.on(first) - 1 == result }
+
+  limits = mission.max_plan_sols
+  var furthest = limits.on(1), checked = 1
+  while checked < sols.last {
+    checked = limits.steady_through(Range { first: checked + 1, last: sols.last })
+    furthest = max(furthest, checked + limits.on(checked) - 1)
+  }
+
+  furthest
+}
 
 fn Row.new(mission: Mission, sol: PlannedSol, plan: Sols?) -> Row {
   claim result.sol == sol and result.plan == plan and is_true_row(mission, result)

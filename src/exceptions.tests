@@ -1,4 +1,4 @@
-import ./helpers { utc }
+import ./helpers { round_mission, staff_with, utc }
 
 fn day(date: Str) -> Int { utc("{date} 00:00") / (24 * 60) }
 fn off(first: Str, last: Str) -> Line { :off(Range { first: day(first), last: day(last) }) }
@@ -38,4 +38,49 @@ test "a mistaken day off is a bad line" {
     "2027-11-25T00:00:00Z",
   )
   expect read("off {dates}") == [:bad(:bad_date)]
+}
+
+fn sols(first: Int, last: Int) -> Range { Range { first, last } }
+
+test "a long plan is for one sol, or a range of them" {
+  expect read("max-plan 12 1") == [:max_plan(sols(12, 12), 1)]
+  expect read("max-plan 1-4000000 4000000") == [:max_plan(sols(1, 4_000_000), 4_000_000)]
+  expect read("max-plan 07-7 +05") == [:max_plan(sols(7, 7), 5)]
+}
+
+test "a mistaken long plan is a bad line" {
+  expect read(each("max-plan", "max-plan 12", "max-plan 12 - 25 3")) == [:bad(:max_plan_form)]
+  expect read("max-plan 25-12 3") == [:bad(:backward_range)]
+  expect read("max-plan 12 {each("0", "-1", "4000001", "3.0", "none")}") == [:bad(:bad_count)]
+  written =
+    each("0", "0-3", "1-4000001", "-1", "+1", "12-", "1-2-3", "1..3", "99999999999999999999")
+  expect read("max-plan {written} 3") == [:bad(:bad_sols)]
+}
+
+fn applied(text: Str) -> Mission {
+  var mission = round_mission(6, 0, staff_with(["08:00-20:00"], 8))
+  apply(edit mission, read(text))
+  mission
+}
+
+test "ranges of sols may touch, and days off may overlap" {
+  mission = applied("max-plan 4-5 7\nmax-plan 2-3 1\noff 1970-01-03\noff 1970-01-02..1970-01-04")
+  expect List.filled_by(7, sol => mission.max_plan_sols.on(sol)) == [3, 3, 1, 1, 7, 7, 3]
+  expect List.filled_by(5, at => mission.staff.is_day_off.on(at))
+    == [false, true, true, true, false]
+}
+
+test "a sol can't be named twice, even with the same value or the usual one" {
+  again = each("10", "20", "15", "1-10", "20-30", "1-30", "10-20")
+  expect applied("max-plan 10-20 3\n\nmax-plan {again} 3\nnonsense") fails BadLine {
+    number: 3,
+    mistake: :repeated_sol,
+  }
+}
+
+test "the first bad line is the one reported" {
+  expect applied("max-plan 1 3\nnonsense\nmax-plan 1 3") fails BadLine {
+    number: 2,
+    mistake: :unknown_kind,
+  }
 }

@@ -31,6 +31,6 @@ pub fn round_mission(data_hour: Int, deadline_hour: Int, take staff: Staff) -> M
     data_time: data_hour * 3600,
     deadline_time: deadline_hour * 3600,
     staff,
-    max_plan_sols: 3,
+    max_plan_sols: Varying(3),
   }
 }

@@ -1,6 +1,7 @@
 import tzdata
 import zone { Offset, Zone }
 import ./helpers { round_mission, staff_with, utc }
+import ./varying { Varying }
 
 // Sol 1's window is 06:10 on Monday to 00:40, and each later one is 24 hours and 40 minutes on.
 fn office(hours: Str) -> Mission { round_mission(6, 0, staff_with([hours], 8)) }
@@ -10,7 +11,7 @@ fn printed(mission: Mission, first: Int, last: Int) -> Text {
 }
 
 test "a weekend that's too long for one plan" {
-  mission = Mission { ..office("mon-fri 08:00-20:00"), max_plan_sols: 2 }
+  mission = Mission { ..office("mon-fri 08:00-20:00"), max_plan_sols: Varying(2) }
   expect printed(mission, 5, 8) == """
     Sol  Sol begins                Data for it arrives       Commands due              Data  Plan
       5  Sat 2027-01-09 03:20 UTC  Fri 2027-01-08 08:50 UTC  Sat 2027-01-09 03:20 UTC  ok    5-6

@@ -506,3 +506,21 @@ test "a file that can't be read, or has an impossible date, is refused" with sce
       == bad_line("line 2: a date has to be a real one, written as 2027-11-25")
   })
 }
+
+test "a long plan is shown whole, though it began before the sols shown and ends long after"
+    with scenarios {
+  with_tool(() => {
+    lines = "off 2027-01-06..2027-03-01\nmax-plan 2 30"
+    printed = with_exceptions(lines, "--zone America/Los_Angeles --first-sol 10 --sols 2").stdout
+    expect printed.ends_with("Planned together: 2-31\nUncovered: none\n")
+  })
+}
+
+test "a plan that could reach past the last date is refused, unless it begins after the sols shown"
+    with scenarios {
+  with_tool(() => {
+    expect with_exceptions("max-plan 37 4000000") == solshift("--max-plan 4000000")
+    expect with_exceptions("max-plan 38-4000000 4000000") == with_exceptions("")
+    expect with_exceptions("max-plan 1-37 3", "--max-plan 4000000").exit_code == 0
+  })
+}

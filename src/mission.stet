@@ -3,6 +3,7 @@
 // isn't there.
 import ./mars { Clock, MarsTime, Minute, Sol, TimeOfSol, exact_minute, max_sol }
 import ./staff { Shift, Staff }
+import ./varying { Varying }
 
 // Sol 0 is the landing, which supplies the first data and has no plan.
 pub type PlannedSol = Int where 1 <= it <= max_sol
@@ -13,7 +14,7 @@ pub data Mission {
   data_time: TimeOfSol,
   deadline_time: TimeOfSol,
   staff: Staff,
-  max_plan_sols: SolCount,
+  max_plan_sols: Varying<SolCount>,  // by the sol on which the plan begins
 }
 
 // Returns the last data arrival before this sol's deadline. Data that arrives at the very time of a

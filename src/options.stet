@@ -73,7 +73,7 @@ spec fn Options.describe(self, mission: Mission) -> Bool {
     and mission.staff.shift_minutes * 60_000_000 == @shift.micros()
     and mission.staff.periods == @hours.flat_map(written => written.periods)
     and identical(tzdata.load(@zone), some(mission.staff.zone))
-    and mission.max_plan_sols == @max_plan
+    and mission.max_plan_sols.usual == @max_plan
 }
 
 // `lines` are those of the file of exceptions.
@@ -87,7 +87,7 @@ pub fn Options.request(self, lines: [Line]) -> Request {
   claim if succeeds {
     mission = result.mission
     begins = mission.clock.minute_at_or_before(MarsTime { sol: 0, time: 0 })
-    ends = mission.window_closes(@first_sol + @sols - 1 + @max_plan - 1)
+    ends = mission.window_closes(horizon(mission, result.sols))
     every minute in begins..=ends { is_whole_minutes_from_utc(mission.staff.zone, minute) }
   }
 
@@ -103,7 +103,7 @@ pub fn Options.request(self, lines: [Line]) -> Request {
     data_time: @data_time.seconds,
     deadline_time: @deadline.seconds,
     staff,
-    max_plan_sols: @max_plan,
+    max_plan_sols: Varying(@max_plan),
   }
 
   exceptions.apply(edit mission, lines)

@@ -123,7 +123,7 @@ pub fn schedule(mission: Mission, through: PlannedSol) -> List<Group> {
     next = next_upload(mission, upload.plan, upload.sol + 1, through)
     proof no_upload_between(mission, upload.sol, upload_sol(next, through))
 
-    ungrouped = min(upload_sol(next, through), upload.sol + mission.max_plan_sols)
+    ungrouped = min(upload_sol(next, through), upload.sol + mission.max_plan_sols.on(upload.sol))
     prove upload.sol < ungrouped and are_consecutive(groups)
     prove upload.sol == (groups.last()?.last else 0) + 1
     groups.push(Group { first: upload.sol, last: ungrouped - 1, plan: upload.plan })

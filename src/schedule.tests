@@ -1,10 +1,12 @@
 import random
 import time
 import tzdata
+import ./exceptions { Line }
 import ./helpers { instant, round_mission, staff_with, utc }
 import ./hours { Period }
 import ./mars { Clock, EarthSeconds, TimeOfSol }
 import ./staff { Staff }
+import ./varying { Range, Varying }
 
 // Writes the groups as "1 2-3 (4-5)", with uncovered sols in parentheses.
 fn outline(groups: [Group]) -> Text {
@@ -38,7 +40,7 @@ test "Friday's plan holds the weekend" {
 
 test "sols that don't fit in a plan are uncovered" {
   expect outline(schedule(office("mon 08:00-20:00"), 9)) == "1-3 (4-7) 8-9"
-  single = Mission { ..office("mon-fri 08:00-20:00"), max_plan_sols: 1 }
+  single = Mission { ..office("mon-fri 08:00-20:00"), max_plan_sols: Varying(1) }
   expect outline(schedule(single, 7)) == "1 2 3 4 5 (6-7)"
 }
 
@@ -123,25 +125,38 @@ fn Opening.is_open(self, day: Day, minute: MinuteOfDay) -> Bool {
 fn World.start(self) -> Moment { instant(@place.start).moment() + @start_later * 1ms }
 fn World.length_ms(self) -> Int { @length.seconds * 1000 + @length_longer }
 
-fn World.mission(self) -> Mission {
+fn World.mission(self, lines: [Line]) -> Mission {
   periods = @openings.flat_map(opening => {
     [0, 1, 2, 3, 4, 5, 6]
       .filter(day => opening.is_on(day))
       .map(day => Period { start: day * 24 * 60 + opening.opens, minutes: opening.minutes })
   })
 
-  Mission {
+  var mission = Mission {
     clock: Clock(time.Timestamp.of(@start()), EarthSeconds.units(@length_ms() * 1_000_000)),
     data_time: @data_time,
     deadline_time: @deadline_time,
     staff: Staff { ..staff_with([], 1, @place.zone_name), periods, shift_minutes: @shift_minutes },
-    max_plan_sols: @max_plan_sols,
+    max_plan_sols: Varying(@max_plan_sols),
   }
+
+  exceptions.apply(edit mission, lines) catch _ { panic("a test has a bad line") }
+  mission
+}
+
+fn is_in(range: Range, at: Int) -> Bool { range.first <= at <= range.last }
+
+fn World.room(self, lines: [Line], sol: Int) -> Int {
+  for line in lines {
+    if line is :max_plan(sols, count) and is_in(sols, sol) { return count }
+  }
+
+  @max_plan_sols
 }
 
 // Lives through the mission a minute at a time, and returns each sol's plan and the sol that it
 // went up on. Instants are in 86,400ths of a millisecond, which makes a Mars second a whole number.
-fn World.model(self, sols: Int) -> List<(Int, Plan)?> {
+fn World.model(self, lines: [Line], sols: Int) -> List<(Int, Plan)?> {
   wall = tzdata.load(@place.zone_name) else panic("no such zone")
   start = @start().ms() * 86_400
   (sol_length, minute_length) = (@length_ms() * 86_400, 60_000 * 86_400)
@@ -151,7 +166,9 @@ fn World.model(self, sols: Int) -> List<(Int, Plan)?> {
   for minute in start / minute_length..(start + (sols + 1) * sol_length) / minute_length {
     local = wall.to_local(Moment.from_seconds(minute * 60))
     (day, of_day) = (local.date.weekday() - 1, local.time.hour * 60 + local.time.minute)
-    worked = if @openings.any(opening => opening.is_open(day, of_day)) { worked + 1 } else { 0 }
+    is_off = lines.any(line => line is :off(days) and is_in(days, local.date.day_number()))
+    is_open = @openings.any(opening => opening.is_open(day, of_day))
+    worked = if is_open and not is_off { worked + 1 } else { 0 }
     if worked >= @shift_minutes {
       shifts.push(Shift { start: minute + 1 - @shift_minutes, end: minute + 1 })
     }
@@ -176,21 +193,21 @@ fn World.model(self, sols: Int) -> List<(Int, Plan)?> {
       last_shift_ends = shift.end * minute_length
     }
 
-    if current is some((first, _)) and sol - first >= @max_plan_sols { current = none }
+    if current is some((first, _)) and sol - first >= @room(lines, first) { current = none }
     result.push(current)
   }
 
   result
 }
 
-fn expect_model(world: World, sols: Int) {
+fn expect_model(world: World, sols: Int, lines: [Line] = []) {
   var by_sol = List<(Int, Plan)?>()
-  for group in schedule(world.mission(), sols) {
+  for group in schedule(world.mission(lines), sols) {
     expect group.first == by_sol.size + 1 and group.first <= group.last
     for _ in group.first..=group.last { by_sol.push(group.plan.map(plan => (group.first, plan))) }
   }
 
-  expect by_sol == world.model(sols)
+  expect by_sol == world.model(lines, sols)
 }
 
 test "the schedule matches a model that goes a minute at a time" (world: World, sols: Sols) {
@@ -275,4 +292,51 @@ test "it matches when a shift needs two periods that overlap, touch or are a min
   }
 
   expect_model(world, 12)
+}
+
+// Returns some of the sols from `first` to 16, in short ranges that often touch.
+fn some_ranges(edit rng: random.Rng, first: Int) -> List<Range> {
+  var ranges = List<Range>(), next = first + rng.below(8)
+  spacing = 1 + rng.below(10)
+  while next <= 16 {
+    last = next + rng.below(2) * rng.below(6)
+    ranges.push(Range { first: next, last })
+    next = last + 1 + rng.below(spacing)
+  }
+
+  ranges
+}
+
+fn some_exceptions(edit rng: random.Rng, world: World) -> List<Line> {
+  var lines = List<Line>()
+  for _ in 0..rng.below(4) {
+    first = time.date(world.start()).day_number() + rng.below(16)
+    lines.push(:off(Range { first, last: first + rng.below(3) }))
+  }
+
+  for sols in some_ranges(edit rng, 1) { lines.push(:max_plan(sols, 1 + rng.below(8))) }
+  rng.shuffle(edit lines)
+  lines
+}
+
+// Its times are on a coarse grid, so that ties are common.
+fn some_world(edit rng: random.Rng) -> World {
+  RoundWorld {
+    place: Place.all[rng.below(Place.all.size)],
+    length: Length.all[rng.below(Length.all.size)],
+    data_hour: rng.below(6) * 4,
+    deadline_hour: rng.below(6) * 4,
+    opens: rng.below(24),
+    open_hours: min(6 + rng.below(24), 24),
+    days_off: List.filled_by(rng.below(3), _ => rng.below(7)),
+    shift_hours: 1 + rng.below(2) * rng.below(12) + rng.below(12),
+    max_plan_sols: 1 + rng.below(4),
+  }.world()
+}
+
+test "it matches with exceptions of every kind" (seed: u64) {
+  set_time_limit(120s)
+  var rng = random.new(seed)
+  world = some_world(edit rng)
+  expect_model(world, 1 + rng.below(16), some_exceptions(edit rng, world))
 }

@@ -107,14 +107,14 @@ spec fn last_upload(mission: Mission, sol: Sol) -> Sol {
 spec fn is_sound(mission: Mission, group: Group) -> Bool {
   plan = group.plan else return true
   is_best_plan(mission, last_plan(mission, group.first - 1), group.first, plan)
-    and group.last - group.first < mission.max_plan_sols
+    and group.last - group.first < mission.max_plan_sols.on(group.first)
 }
 
 // The first sol of the plan that holds this sol. It's none if the sol has to be uncovered, because
 // no new plan can be made for it, and the last one is full or there has been none.
 pub spec fn plan_for(mission: Mission, sol: Sol) -> Sol? {
   first = last_upload(mission, sol)
-  if first > 0 and sol - first < mission.max_plan_sols { first } else { none }
+  if first > 0 and sol - first < mission.max_plan_sols.on(first) { first } else { none }
 }
 
 // Whether the group's sols are in the plan that they belong to, or are uncovered only of necessity.
@@ -136,7 +136,7 @@ spec fn skips_only_late_sols(mission: Mission, group: Group) -> Bool {
 }
 
 spec fn is_full_plan(mission: Mission, group: Group) -> Bool {
-  group.plan is not none and group.last - group.first + 1 == mission.max_plan_sols
+  group.plan is not none and group.last - group.first + 1 == mission.max_plan_sols.on(group.first)
 }
 
 spec fn ends_by(group: Group, minute: Int) -> Bool {

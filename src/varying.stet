@@ -51,15 +51,13 @@ pub fn Varying.steady_through(self, range: Range) -> Int {
   )
 }
 
-// Returns the first sol or day in the range that has been given a value.
-pub fn Varying.first_changed(self, range: Range) -> Int? {
-  claim if result is some(at) { range.has(at) and @is_changed(at) }
-  claim if result is none {
-    every at in range.first..=range.last { not @is_changed(at) }
-  }
+// Whether any sol or day in the range has been given a value.
+pub fn Varying.is_changed_in(self, range: Range) -> Bool {
+  claim result == any at in range.first..=range.last { @is_changed(at) }
 
-  next = try @changes.get(@changes_before(range.first))
-  if next.range.first <= range.last { max(range.first, next.range.first) } else { none }
+  next = @changes.get(@changes_before(range.first)) else return false
+  prove @is_changed(max(range.first, next.range.first))
+  next.range.first <= range.last
 }
 
 // Gives a value to a range, in place of any that parts of it had.

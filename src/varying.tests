@@ -8,8 +8,8 @@ test "ranges include both ends, and may come in any order" {
   limit.set(between(2, 2), 1)
   limit.set(between(3, 5), 9)
   expect List.filled_by(10, at => limit.on(at)) == [3, 3, 1, 9, 9, 9, 3, 5, 5, 3]
-  expect limit.first_changed(between(6, 20)) == 7
-  expect limit.first_changed(between(6, 6)) is none
+  expect limit.is_changed_in(between(6, 7))
+  expect not limit.is_changed_in(between(6, 6))
 }
 
 test "a value is steady up to the edge of a range, so a long one is crossed at once" {
@@ -25,8 +25,8 @@ test "it matches a list that has an item for each sol" (changes: List<(Small, Sm
   plain.grow_to(20, none)
   for (a, b, value) in changes {
     range = between(a, b)
-    clash = plain[range.first..=range.last].find_where(given => given is not none)
-    expect varying.first_changed(range) == clash.map(later => range.first + later)
+    expect varying.is_changed_in(range)
+      == plain[range.first..=range.last].any(given => given is not none)
     varying.set(range, value)
     for at in range.first..=range.last { plain[at] = value }
   }
