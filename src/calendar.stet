@@ -1,22 +1,20 @@
 // Picks out of the schedule all that's printed about the sols that the planner asked to see.
 part calendar_rules
 
-import ./mars { MarsTime, Minute, exact_minute, max_sol }
+import ./mars { MarsTime, Minute, Sol, exact_minute, max_sol }
 import ./mission { Mission, PlannedSol }
 import ./schedule { Group, Plan, is_best_plan, last_plan, plan_for, schedule }
 import ./varying { Range }
 
 pub data Sols { first: PlannedSol, last: PlannedSol } where first <= last
 
+pub type Window =
+  | on_time(data_arrives: Minute, commands_due: Minute)
+  | late(data_arrives: Minute, commands_due: Minute)
+  | no_data(commands_due: Minute)
+
 // `plan` is the sols of the plan that holds this one, or none if it's uncovered.
-pub data Row {
-  sol: PlannedSol,
-  begins: Minute,
-  data_arrives: Minute,
-  commands_due: Minute,
-  is_late: Bool,
-  plan: Sols?,
-}
+pub data Row { sol: PlannedSol, begins: Minute, window: Window, plan: Sols? }
 
 pub data ListedPlan { sols: Sols, plan: Plan }
 
@@ -44,15 +42,21 @@ pub fn horizon(mission: Mission, sols: Sols) -> Int {
   furthest
 }
 
+fn Window.new(mission: Mission, sol: PlannedSol) -> Window {
+  claim is_true_window(mission, sol, result)
+
+  closes = mission.window_closes(sol)
+  opens = mission.window_opens(sol) else return :no_data(closes)
+  if mission.is_late(sol) { :late(opens, closes) } else { :on_time(opens, closes) }
+}
+
 fn Row.new(mission: Mission, sol: PlannedSol, plan: Sols?) -> Row {
   claim result.sol == sol and result.plan == plan and is_true_row(mission, result)
 
   Row {
     sol,
     begins: mission.clock.minute_at_or_before(MarsTime { sol, time: 0 }),
-    data_arrives: mission.window_opens(sol),
-    commands_due: mission.window_closes(sol),
-    is_late: mission.is_late(sol),
+    window: Window(mission, sol),
     plan,
   }
 }

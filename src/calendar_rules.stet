@@ -36,16 +36,34 @@ spec fn are_in_order(plans: [ListedPlan]) -> Bool {
   }
 }
 
-// Whether its times are less than a minute from the exact ones, on the safe side, and it's marked
-// late just if no shift fits.
+// The times in a row are less than a minute from the exact ones, on the safe side.
+spec fn is_arrival(mission: Mission, sol: PlannedSol, minute: Int) -> Bool {
+  mission.data_for(sol) is some(arrives)
+    and mission.is_data_for(sol, arrives.sol)
+    and mission.data_time.on(arrives.sol) == arrives.time
+    and exact_minute(minute - 1) < mission.clock.exact(arrives) <= exact_minute(minute)
+}
+
+spec fn is_deadline(mission: Mission, sol: PlannedSol, minute: Int) -> Bool {
+  deadline = mission.clock.exact(MarsTime { sol, time: mission.deadline_time.on(sol) })
+  exact_minute(minute) <= deadline < exact_minute(minute + 1)
+}
+
+// Whether its times are true, and it's marked late just if no shift fits.
+spec fn is_true_window(mission: Mission, sol: PlannedSol, window: Window) -> Bool {
+  match window {
+    :on_time(opens, closes) | :late(opens, closes) => is_arrival(mission, sol, opens)
+      and is_deadline(mission, sol, closes)
+      and (window is :on_time(_, _)) == mission.staff.has_time(opens, closes)
+    :no_data(closes) => is_deadline(mission, sol, closes)
+      and every data_sol: Sol { not mission.is_data_for(sol, data_sol) }
+  }
+}
+
 spec fn is_true_row(mission: Mission, row: Row) -> Bool {
   midnight = mission.clock.exact(MarsTime { sol: row.sol, time: 0 })
-  arrival = mission.clock.exact(mission.data_for(row.sol))
-  deadline = mission.clock.exact(MarsTime { sol: row.sol, time: mission.deadline_time })
   exact_minute(row.begins) <= midnight < exact_minute(row.begins + 1)
-    and exact_minute(row.data_arrives - 1) < arrival <= exact_minute(row.data_arrives)
-    and exact_minute(row.commands_due) <= deadline < exact_minute(row.commands_due + 1)
-    and row.is_late == not mission.staff.has_time(row.data_arrives, row.commands_due)
+    and is_true_window(mission, row.sol, row.window)
 }
 
 spec fn names_its_plan(mission: Mission, row: Row) -> Bool {

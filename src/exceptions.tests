@@ -84,3 +84,25 @@ test "the first bad line is the one reported" {
     mistake: :unknown_kind,
   }
 }
+
+test "data and deadlines move to a Mars time, and data may be lost from sol 0 on" {
+  expect read("data 0-4000000 none") == [:data_time(sols(0, 4_000_000), none)]
+  expect read("data 3 9:30") == [:data_time(sols(3, 3), 9 * 3600 + 30 * 60)]
+  expect read("deadline 1-2 23:59:59") == [:deadline_time(sols(1, 2), 86_399)]
+}
+
+test "a mistaken time is a bad line" {
+  expect read(each("data 3", "data 3 9:30 pm")) == [:bad(:data_form)]
+  expect read(each("deadline none", "deadline 3 none none")) == [:bad(:deadline_form)]
+  expect read(each("deadline 0 9:30", "data -1 9:30", "data 4000001 none")) == [:bad(:bad_sols)]
+  expect read("{each("data", "deadline")} 3 {each("24:00", "9", "9:60", "None", "-")}")
+    == [:bad(:bad_time)]
+}
+
+test "a sol may be named once by each kind of line" {
+  each_kind = "data 5 none\ndeadline 5 1:00\nmax-plan 5 2\n"
+  expect applied(each_kind + each("data 4-5 1:00", "deadline 5-6 1:00")) fails BadLine {
+    number: 4,
+    mistake: :repeated_sol,
+  }
+}

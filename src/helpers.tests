@@ -1,8 +1,9 @@
 // Lets tests write times, staff and missions briefly.
 import time
 import tzdata
+import ./exceptions
 import ./hours { Hours }
-import ./mars { Clock }
+import ./mars { Clock, TimeOfSol }
 import ./mission { Mission }
 import ./staff { Staff }
 import ./varying { Varying }
@@ -28,9 +29,14 @@ pub fn staff_with(written: [Str], shift_hours: Int, zone_name: Str = "UTC") -> S
 pub fn round_mission(data_hour: Int, deadline_hour: Int, take staff: Staff) -> Mission {
   Mission {
     clock: Clock(instant("2027-01-04T00:00:00Z"), 88_800),
-    data_time: data_hour * 3600,
-    deadline_time: deadline_hour * 3600,
+    data_time: Varying<TimeOfSol?>(data_hour * 3600),
+    deadline_time: Varying<TimeOfSol>(deadline_hour * 3600),
     staff,
     max_plan_sols: Varying(3),
   }
+}
+
+pub fn excepting(take mission: Mission, lines: Str) -> Mission {
+  exceptions.apply(edit mission, exceptions.read(lines)) catch _ { panic("a test has a bad line") }
+  mission
 }

@@ -1,7 +1,7 @@
 // Lays a calendar out as text, in Earth and Mars time. It prints all that the calendar holds.
 import unicode
 import zone { Zone }
-import ./calendar { Calendar, ListedPlan, Row, Sols }
+import ./calendar { Calendar, ListedPlan, Row, Sols, Window }
 import ./clock_face
 import ./mission { Mission }
 import ./staff { DatedMinute, moment }
@@ -27,17 +27,27 @@ fn mars_text(mission: Mission, minute: DatedMinute) -> Text {
   "sol {at.sol} {clock_face.text(at.time.round_down(60))}"
 }
 
+// Returns what's under "Data for it arrives", "Commands due" and "Data".
+fn window_texts(mission: Mission, window: Window) -> (Text, Text, Text) {
+  match window {
+    :on_time(opens, closes) => (earth_text(mission, opens), earth_text(mission, closes), "ok")
+    :late(opens, closes) => (earth_text(mission, opens), earth_text(mission, closes), "LATE")
+    :no_data(closes) => ("none", earth_text(mission, closes), "NONE")
+  }
+}
+
 fn sol_table(mission: Mission, take rows: List<Row>) -> Text {
   var lines: List<List<Text>> = [
     ["Sol", "Sol begins", "Data for it arrives", "Commands due", "Data", "Plan"],
   ]
   for row in take rows {
+    (data_arrives, commands_due, mark) = window_texts(mission, row.window)
     lines.push([
       "{row.sol}",
       earth_text(mission, row.begins),
-      earth_text(mission, row.data_arrives),
-      earth_text(mission, row.commands_due),
-      if row.is_late { "LATE" } else { "ok" },
+      data_arrives,
+      commands_due,
+      mark,
       row.plan.map(range_text) else "UNCOVERED",
     ])
   }

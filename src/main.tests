@@ -524,3 +524,62 @@ test "a plan that could reach past the last date is refused, unless it begins af
     expect with_exceptions("max-plan 1-37 3", "--max-plan 4000000").exit_code == 0
   })
 }
+
+test "a lost pass, a later pass and a later deadline" with scenarios {
+  with_tool(() => {
+    write_file("except.txt", "data 2 none\r\ndata 3 19:00\r\ndeadline\t5\t12:00:30\r\n")
+    options = "--hours 'mon-fri 07:00-20:00' --zone America/Los_Angeles"
+    expect calendar_for("{options} --sols 6 --except except.txt") == """
+      Sol  Sol begins                Data for it arrives       Commands due              Data  Plan
+        1  Mon 2027-01-04 16:39 PST  Mon 2027-01-04 08:27 PST  Tue 2027-01-05 02:25 PST  ok    1
+        2  Tue 2027-01-05 17:19 PST  Tue 2027-01-05 09:06 PST  Wed 2027-01-06 03:04 PST  ok    2-4
+        3  Wed 2027-01-06 17:58 PST  none                      Thu 2027-01-07 03:44 PST  NONE  2-4
+        4  Thu 2027-01-07 18:38 PST  Thu 2027-01-07 13:31 PST  Fri 2027-01-08 04:24 PST  LATE  2-4
+        5  Fri 2027-01-08 19:17 PST  Fri 2027-01-08 11:05 PST  Sat 2027-01-09 07:38 PST  ok    5-7
+        6  Sat 2027-01-09 19:57 PST  Sat 2027-01-09 11:45 PST  Sun 2027-01-10 05:43 PST  LATE  5-7
+
+      Plan  Data from  Shift starts              Shift ends                On Mars
+      1     sol 0      Mon 2027-01-04 08:27 PST  Mon 2027-01-04 16:27 PST  sol 0 16:00 to sol 0 23:47
+      2-4   sol 1      Tue 2027-01-05 09:06 PST  Tue 2027-01-05 17:06 PST  sol 1 16:00 to sol 1 23:47
+      5-7   sol 4      Fri 2027-01-08 11:05 PST  Fri 2027-01-08 19:05 PST  sol 4 16:00 to sol 4 23:47
+
+      Planned together: 2-4, 5-7
+      Uncovered: none
+
+      """
+  })
+}
+
+test "a pass that's moved before a deadline leaves the next sol with no data" with scenarios {
+  with_tool(() => {
+    write_file("except.txt", "data 0 none\ndata 3 01:00\ndata 4 23:00\ndeadline 5 06:00\n")
+    options = "--sol-length 86400 --hours 00:00-24:00 --max-plan 2"
+    expect calendar_for("{options} --sols 6 --except except.txt") == """
+      Sol  Sol begins                Data for it arrives       Commands due              Data  Plan
+        1  Tue 2027-01-05 00:00 UTC  none                      Tue 2027-01-05 09:30 UTC  NONE  UNCOVERED
+        2  Wed 2027-01-06 00:00 UTC  Tue 2027-01-05 16:00 UTC  Wed 2027-01-06 09:30 UTC  ok    2
+        3  Thu 2027-01-07 00:00 UTC  Thu 2027-01-07 01:00 UTC  Thu 2027-01-07 09:30 UTC  ok    3-4
+        4  Fri 2027-01-08 00:00 UTC  none                      Fri 2027-01-08 09:30 UTC  NONE  3-4
+        5  Sat 2027-01-09 00:00 UTC  Fri 2027-01-08 23:00 UTC  Sat 2027-01-09 06:00 UTC  LATE  UNCOVERED
+        6  Sun 2027-01-10 00:00 UTC  Sat 2027-01-09 16:00 UTC  Sun 2027-01-10 09:30 UTC  ok    6
+
+      Plan  Data from  Shift starts              Shift ends                On Mars
+      2     sol 1      Tue 2027-01-05 16:00 UTC  Wed 2027-01-06 00:00 UTC  sol 1 16:00 to sol 2 00:00
+      3-4   sol 3      Thu 2027-01-07 01:00 UTC  Thu 2027-01-07 09:00 UTC  sol 3 01:00 to sol 3 09:00
+      6     sol 5      Sat 2027-01-09 16:00 UTC  Sun 2027-01-10 00:00 UTC  sol 5 16:00 to sol 6 00:00
+
+      Planned together: 3-4
+      Uncovered: 1, 5
+
+      """
+  })
+}
+
+test "data that's moved past the last deadline, and past the last date, isn't waited for"
+    with scenarios {
+  with_tool(() => {
+    times = "--sol-length 9000000000 --start 9700-01-01T00:00:00Z --deadline 00:01"
+    expect with_exceptions("data 0 none\ndata 1 23:00", "{times} --max-plan 1 --sols 1").stdout
+      .ends_with("Uncovered: 1\n")
+  })
+}

@@ -34,6 +34,10 @@ type Nanoseconds = Int where 0 <= it < 1_000_000_000
 
 pub data MarsTime { sol: Sol, time: TimeOfSol }
 
+pub fn MarsTime.is_before(self, other: MarsTime) -> Bool {
+  @sol < other.sol or (@sol == other.sol and @time < other.time)
+}
+
 pub type Clock { start_seconds: UnixSeconds, start_nanoseconds: Nanoseconds, sol_length: SolLength }
 
 // `start` is the midnight on Mars at which sol 0 begins.

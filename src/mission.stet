@@ -11,39 +11,67 @@ pub type SolCount = Int where 1 <= it <= max_sol
 
 pub data Mission {
   clock: Clock,
-  data_time: TimeOfSol,
-  deadline_time: TimeOfSol,
+  data_time: Varying<TimeOfSol?>,  // none if it's lost
+  deadline_time: Varying<TimeOfSol>,
   staff: Staff,
   max_plan_sols: Varying<SolCount>,  // by the sol on which the plan begins
 }
 
-// Returns the last data arrival before this sol's deadline. Data that arrives at the very time of a
-// deadline is for the next one.
-pub fn Mission.data_for(self, sol: PlannedSol) -> MarsTime {
-  claim result.time == @data_time
-  claim 0 < (sol - result.sol) * 86_400 + @deadline_time - @data_time <= 86_400
-
-  MarsTime { sol: if @data_time < @deadline_time { sol } else { sol - 1 }, time: @data_time }
+// Returns none if this sol's data is lost.
+pub fn Mission.arrival(self, data_sol: Sol) -> MarsTime? {
+  MarsTime { sol: data_sol, time: try @data_time.on(data_sol) }
 }
 
 pub fn Mission.deadline_for(self, sol: PlannedSol) -> MarsTime {
-  claim result.sol == sol and result.time == @deadline_time
+  claim result.sol == sol and result.time == @deadline_time.on(sol)
 
-  MarsTime { sol, time: @deadline_time }
+  MarsTime { sol, time: @deadline_time.on(sol) }
+}
+
+// Whether this is the last arrival before the sol's deadline, and isn't before an earlier sol's.
+// Data that arrives at the very time of a deadline is for the next one.
+pub spec fn Mission.is_data_for(self, sol: PlannedSol, data_sol: Sol) -> Bool {
+  arrives = @arrival(data_sol) else return false
+  due = @deadline_for(sol)
+  arrives.is_before(due)
+    and (every later in data_sol + 1..=max_sol {
+      if @arrival(later) is some(next) { not next.is_before(due) }
+    })
+    and every earlier in 1..sol { not arrives.is_before(@deadline_for(earlier)) }
+}
+
+// Returns when this sol's own data arrives, or none if it has no data.
+pub fn Mission.data_for(self, sol: PlannedSol) -> MarsTime? {
+  claim if result is some(arrives) {
+    @is_data_for(sol, arrives.sol) and @arrival(arrives.sol) == arrives
+  }
+
+  claim if result is none {
+    every data_sol: Sol { not @is_data_for(sol, data_sol) }
+  }
+
+  if @arrival(sol) is some(arrives) and arrives.is_before(@deadline_for(sol)) { return arrives }
+  arrives = try @arrival(sol - 1)
+  if sol > 1 and arrives.is_before(@deadline_for(sol - 1)) { none } else { arrives }
 }
 
 // Returns the first whole minute at which the staff have the data of this sol.
-pub fn Mission.data_arrives(self, data_sol: Sol) -> Minute {
-  spec arrival = @clock.exact(MarsTime { sol: data_sol, time: @data_time })
-  claim exact_minute(result - 1) < arrival <= exact_minute(result)
+pub fn Mission.data_arrives(self, data_sol: Sol) -> Minute? {
+  claim (result is none) == (@arrival(data_sol) is none)
+  claim if result is some(minute) and @arrival(data_sol) is some(arrives) {
+    exact_minute(minute - 1) < @clock.exact(arrives) <= exact_minute(minute)
+  }
 
-  @clock.minute_at_or_after(MarsTime { sol: data_sol, time: @data_time })
+  @clock.minute_at_or_after(try @arrival(data_sol))
 }
 
-pub fn Mission.window_opens(self, sol: PlannedSol) -> Minute {
-  claim exact_minute(result - 1) < @clock.exact(@data_for(sol)) <= exact_minute(result)
+pub fn Mission.window_opens(self, sol: PlannedSol) -> Minute? {
+  claim (result is none) == (@data_for(sol) is none)
+  claim if result is some(minute) and @data_for(sol) is some(arrives) {
+    exact_minute(minute - 1) < @clock.exact(arrives) <= exact_minute(minute)
+  }
 
-  @data_arrives(@data_for(sol).sol)
+  @clock.minute_at_or_after(try @data_for(sol))
 }
 
 pub fn Mission.window_closes(self, sol: PlannedSol) -> Minute {
@@ -54,14 +82,14 @@ pub fn Mission.window_closes(self, sol: PlannedSol) -> Minute {
 
 // Returns the earliest shift inside this sol's own window.
 pub fn Mission.on_time_shift(self, sol: PlannedSol) -> Shift? {
-  @staff.earliest_shift(@window_opens(sol), @window_closes(sol))
+  @staff.earliest_shift(try @window_opens(sol), @window_closes(sol))
 }
 
 pub spec fn Mission.has_time_for(self, sol: PlannedSol) -> Bool {
-  @staff.has_time(@window_opens(sol), @window_closes(sol))
+  @window_opens(sol) is some(opens) and @staff.has_time(opens, @window_closes(sol))
 }
 
-// Whether this sol's data arrives too late for its deadline.
+// Whether no shift fits between this sol's own data and its deadline.
 pub fn Mission.is_late(self, sol: PlannedSol) -> Bool {
   claim result == not @has_time_for(sol)
 

@@ -1,4 +1,4 @@
-import ./helpers { round_mission, staff_with, utc }
+import ./helpers { excepting, round_mission, staff_with, utc }
 
 fn office(data_hour: Int, deadline_hour: Int) -> Mission {
   round_mission(data_hour, deadline_hour, staff_with(["08:00-20:00"], 8))
@@ -11,18 +11,38 @@ test "afternoon data is for the next morning's deadline, and the window is round
 }
 
 test "morning data is for the same sol's deadline" {
-  expect office(3, 21).data_for(1).sol == 1
+  expect office(3, 21).data_for(1)?.sol == 1
   expect office(3, 21).window_opens(1) == utc("2027-01-05 03:45")
 }
 
 test "data that arrives at a deadline is for the next one" {
   mission = office(12, 12)
   expect mission.window_opens(5) == mission.window_closes(4)
-  expect mission.window_closes(5) - mission.window_opens(5) == 24 * 60 + 40
+  expect mission.window_closes(5) == mission.window_opens(5).map(opens => opens + 24 * 60 + 40)
 }
 
 test "sols are late from when data comes after noon, until the deadline passes 16:00" {
   // Sol 1's window is 06:10 to 00:40, and each later one is 40 minutes further round the clock.
   mission = office(6, 0)
   for sol in 1..=72 { expect mission.is_late(sol) == (sol % 36 is 10..=23) }
+}
+
+// Returns the sol of each of the first sols' own data.
+fn Mission.data_sols(self, count: Int) -> List<Int?> {
+  List.filled_by(count, at => @data_for(at + 1).map(arrives => Int(arrives.sol)))
+}
+
+test "a sol has no data if it's lost, or if it came before the deadline before" {
+  expect excepting(office(16, 10), "data 0 none\ndata 2 none").data_sols(4) == [none, 1, none, 3]
+  expect excepting(office(16, 10), "data 2 09:59:59").data_sols(4) == [0, 2, none, 3]
+  expect excepting(office(16, 10), "deadline 2 16:00:01").data_sols(4) == [0, 2, none, 3]
+}
+
+test "data that's moved to the very time of a deadline is for the next one" {
+  expect excepting(office(16, 10), "data 2 10:00").data_sols(4) == [0, 1, 2, 3]
+  expect excepting(office(3, 21), "data 2 21:00\ndata 3 none").data_sols(4) == [1, none, 2, 4]
+}
+
+test "sol 0 has no deadline, so its data is sol 1's if there's no newer" {
+  expect excepting(office(3, 21), "data 1-2 none").data_sols(3) == [0, none, 3]
 }

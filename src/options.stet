@@ -68,8 +68,8 @@ pub data Request { mission: Mission, sols: Sols }
 // Whether the mission is the one that these options describe, with nothing rounded or left out.
 spec fn Options.describe(self, mission: Mission) -> Bool {
   mission.clock.is_set_to(@start, @sol_length)
-    and mission.data_time == @data_time.seconds
-    and mission.deadline_time == @deadline.seconds
+    and mission.data_time.usual == @data_time.seconds
+    and mission.deadline_time.usual == @deadline.seconds
     and mission.staff.shift_minutes * 60_000_000 == @shift.micros()
     and mission.staff.periods == @hours.flat_map(written => written.periods)
     and identical(tzdata.load(@zone), some(mission.staff.zone))
@@ -100,8 +100,8 @@ pub fn Options.request(self, lines: [Line]) -> Request {
 
   var mission = Mission {
     clock: Clock(@start, @sol_length),
-    data_time: @data_time.seconds,
-    deadline_time: @deadline.seconds,
+    data_time: Varying<TimeOfSol?>(@data_time.seconds),
+    deadline_time: Varying(@deadline.seconds),
     staff,
     max_plan_sols: Varying(@max_plan),
   }

@@ -22,10 +22,25 @@ data Upload { sol: PlannedSol, plan: Plan }
 fn upload_sol(upload: Upload?, through: PlannedSol) -> Int { upload?.sol else through + 1 }
 
 // Returns the first minute at which the staff are free, with newer data than the previous plan had.
-// The first plan may use any data.
-fn ready_after(mission: Mission, previous: Plan?) -> Minute {
-  plan = previous else return mission.data_arrives(0)
-  max(plan.shift.end, mission.data_arrives(plan.data_sol + 1))
+// The first plan may use any data. It's none if all that's newer is lost, up to the sol `through`.
+fn ready_after(mission: Mission, previous: Plan?, through: PlannedSol) -> Minute? {
+  for data_sol in (previous?.data_sol else -1) + 1..through + 1 {
+    arrives = mission.data_arrives(data_sol) else continue
+    return max(arrives, previous?.shift.end else arrives)
+  }
+
+  none
+}
+
+// Returns the sol of the newest data that has arrived by this minute. Some has to have, and the
+// minute can't be after the sol `by`.
+fn newest_data(mission: Mission, minute: Minute, by: Sol) -> Sol {
+  var data_sol = by
+  while not (mission.data_arrives(data_sol) is some(arrives) and arrives <= minute) {
+    data_sol -= 1
+  }
+
+  data_sol
 }
 
 // Returns the first upload in `from..=through` that can follow `previous`. That plan went up on the
@@ -43,18 +58,19 @@ fn next_upload(mission: Mission, previous: Plan?, from: Int, through: PlannedSol
   if from > through { return none }
   proof own_data_is_new(mission, previous, from)
   proof possible_plans_are_searched(mission, previous, from, through)
-  opens = ready_after(mission, previous)
-  earliest = try mission.staff.earliest_shift(opens, mission.window_closes(through))
+  opens = try ready_after(mission, previous, through)
+  closes = mission.window_closes(through)
+
+  // Data that comes after the last deadline may be past the last date too.
+  if opens > closes { return none }
+  earliest = try mission.staff.earliest_shift(opens, closes)
 
   var sol = from
   while mission.window_closes(sol) < earliest.end { sol += 1 }
 
   // If the sol's own data comes in time, it's worth waiting for.
   shift = mission.on_time_shift(sol) else earliest
-
-  var data_sol = mission.data_for(sol).sol
-  while mission.data_arrives(data_sol) > shift.start { data_sol -= 1 }
-  Upload { sol, plan: Plan { shift, data_sol } }
+  Upload { sol, plan: Plan { shift, data_sol: newest_data(mission, shift.start, sol) } }
 }
 
 // Groups sols 1 to `through`, in order.

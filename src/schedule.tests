@@ -134,8 +134,8 @@ fn World.mission(self, lines: [Line]) -> Mission {
 
   var mission = Mission {
     clock: Clock(time.Timestamp.of(@start()), EarthSeconds.units(@length_ms() * 1_000_000)),
-    data_time: @data_time,
-    deadline_time: @deadline_time,
+    data_time: Varying<TimeOfSol?>(@data_time),
+    deadline_time: Varying(@deadline_time),
     staff: Staff { ..staff_with([], 1, @place.zone_name), periods, shift_minutes: @shift_minutes },
     max_plan_sols: Varying(@max_plan_sols),
   }
@@ -145,6 +145,22 @@ fn World.mission(self, lines: [Line]) -> Mission {
 }
 
 fn is_in(range: Range, at: Int) -> Bool { range.first <= at <= range.last }
+
+fn World.data_time_on(self, lines: [Line], sol: Int) -> Int? {
+  for line in lines {
+    if line is :data_time(sols, at) and is_in(sols, sol) { return at }
+  }
+
+  @data_time
+}
+
+fn World.deadline_time_on(self, lines: [Line], sol: Int) -> Int {
+  for line in lines {
+    if line is :deadline_time(sols, at) and is_in(sols, sol) { return at }
+  }
+
+  @deadline_time
+}
 
 fn World.room(self, lines: [Line], sol: Int) -> Int {
   for line in lines {
@@ -160,7 +176,6 @@ fn World.model(self, lines: [Line], sols: Int) -> List<(Int, Plan)?> {
   wall = tzdata.load(@place.zone_name) else panic("no such zone")
   start = @start().ms() * 86_400
   (sol_length, minute_length) = (@length_ms() * 86_400, 60_000 * 86_400)
-  first_arrival = start + @data_time * @length_ms()
 
   var shifts = List<Shift>(), worked = 0
   for minute in start / minute_length..(start + (sols + 1) * sol_length) / minute_length {
@@ -174,25 +189,40 @@ fn World.model(self, lines: [Line], sols: Int) -> List<(Int, Plan)?> {
     }
   }
 
-  var result = List<(Int, Plan)?>()
-  var current: (Int, Plan)? = none
-  var new_data_arrives = first_arrival, last_shift_ends = start
-  for sol in 1..=sols {
-    deadline = start + sol * sol_length + @deadline_time * @length_ms()
-    var arrival = first_arrival
-    while arrival + sol_length < deadline { arrival += sol_length }
-    ready = max(new_data_arrives, last_shift_ends)
+  // Each sol whose data isn't lost, and when it arrives.
+  var arrivals = List<(Int, Int)>()
+  for sol in 0..=sols {
+    at = @data_time_on(lines, sol) else continue
+    arrivals.push((sol, start + sol * sol_length + at * @length_ms()))
+  }
 
-    in_time = shifts.filter(shift => shift.end * minute_length <= deadline)
-    chosen = in_time.first_where(shift => shift.start * minute_length >= arrival)
-      else in_time.first_where(shift => shift.start * minute_length >= ready)
-    if chosen is some(shift) {
-      data_sol = (shift.start * minute_length - first_arrival) / sol_length
-      current = (sol, Plan { shift, data_sol })
-      new_data_arrives = first_arrival + (data_sol + 1) * sol_length
-      last_shift_ends = shift.end * minute_length
+  var result = List<(Int, Plan)?>(), deadlines = List<Int>()
+  var current: (Int, Plan)? = none
+  var last_data = -1, last_shift_ends = start
+  for sol in 1..=sols {
+    deadline = start + sol * sol_length + @deadline_time_on(lines, sol) * @length_ms()
+    own = arrivals.filter(((_, arrival)) => arrival < deadline).last()
+    in_time = shifts.filter(shift => shift.end * minute_length <= deadline).filter_map(shift => {
+      newest = try arrivals.last_where(((_, arrival)) => arrival <= shift.start * minute_length)
+      Plan { shift, data_sol: newest.0 }
+    })
+
+    var chosen: Plan? = none
+    if own is some((_, arrival)) and deadlines.all(earlier => earlier <= arrival) {
+      chosen = in_time.first_where(plan => plan.shift.start * minute_length >= arrival)
     }
 
+    allowed = in_time.filter(plan => {
+      plan.data_sol > last_data and plan.shift.start * minute_length >= last_shift_ends
+    })
+
+    if (chosen else allowed.first()) is some(plan) {
+      current = (sol, plan)
+      last_data = plan.data_sol
+      last_shift_ends = plan.shift.end * minute_length
+    }
+
+    deadlines.push(deadline)
     if current is some((first, _)) and sol - first >= @room(lines, first) { current = none }
     result.push(current)
   }
@@ -307,6 +337,10 @@ fn some_ranges(edit rng: random.Rng, first: Int) -> List<Range> {
   ranges
 }
 
+fn some_time(edit rng: random.Rng) -> TimeOfSol {
+  if rng.below(3) == 0 { rng.below(86_400) } else { rng.below(6) * 4 * 3600 }
+}
+
 fn some_exceptions(edit rng: random.Rng, world: World) -> List<Line> {
   var lines = List<Line>()
   for _ in 0..rng.below(4) {
@@ -314,6 +348,11 @@ fn some_exceptions(edit rng: random.Rng, world: World) -> List<Line> {
     lines.push(:off(Range { first, last: first + rng.below(3) }))
   }
 
+  for sols in some_ranges(edit rng, 0) {
+    lines.push(:data_time(sols, if rng.below(2) == 0 { none } else { some_time(edit rng) }))
+  }
+
+  for sols in some_ranges(edit rng, 1) { lines.push(:deadline_time(sols, some_time(edit rng))) }
   for sols in some_ranges(edit rng, 1) { lines.push(:max_plan(sols, 1 + rng.below(8))) }
   rng.shuffle(edit lines)
   lines

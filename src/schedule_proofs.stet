@@ -4,8 +4,10 @@ part of schedule
 // The previous plan was done by its own deadline, so it's never in the way of a sol that's on time.
 proof fn own_data_is_new(mission: Mission, previous: Plan?, from: PlannedSol) {
   require if previous is some(plan) { from > 1 and is_workable(mission, from - 1, plan) }
-  claim if previous is some(plan) {
-    plan.data_sol < mission.data_for(from).sol and plan.shift.end <= mission.window_opens(from)
+  claim every sol in from..=max_sol {
+    if previous is some(plan) and mission.data_for(sol) is some(arrives) {
+      plan.data_sol < arrives.sol and exact_minute(plan.shift.end) <= mission.clock.exact(arrives)
+    }
   }
 }
 
@@ -20,8 +22,8 @@ proof fn possible_plans_are_searched(
   claim every sol in from..=through {
     every plan: Plan {
       if is_possible(mission, previous, sol, plan) {
-        ready_after(mission, previous) <= plan.shift.start
-          and mission.data_arrives(plan.data_sol) <= plan.shift.start
+        ready_after(mission, previous, through) is some(opens)
+          and opens <= plan.shift.start
           and plan.shift.start + mission.staff.shift_minutes
             <= mission.window_closes(sol)
             <= mission.window_closes(through)

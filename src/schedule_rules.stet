@@ -2,18 +2,19 @@
 part of schedule
 
 // The rules go by these exact instants, and not by the rounded windows that the code uses.
-spec fn arrival(mission: Mission, data_sol: Sol) -> Int {
-  mission.clock.exact(MarsTime { sol: data_sol, time: mission.data_time })
+spec fn has_arrived(mission: Mission, data_sol: Sol, minute: Int) -> Bool {
+  mission.data_time.on(data_sol) is some(time)
+    and mission.clock.exact(MarsTime { sol: data_sol, time }) <= exact_minute(minute)
 }
 
-spec fn deadline(mission: Mission, sol: Sol) -> Int {
-  mission.clock.exact(MarsTime { sol, time: mission.deadline_time })
+spec fn meets_deadline(mission: Mission, sol: Sol, minute: Int) -> Bool {
+  exact_minute(minute) <= mission.clock.exact(MarsTime { sol, time: mission.deadline_time.on(sol) })
 }
 
 // Whether the staff can really make this plan for this sol's deadline.
 spec fn is_workable(mission: Mission, sol: PlannedSol, plan: Plan) -> Bool {
-  arrival(mission, plan.data_sol) <= exact_minute(plan.shift.start)
-    and exact_minute(plan.shift.end) <= deadline(mission, sol)
+  has_arrived(mission, plan.data_sol, plan.shift.start)
+    and meets_deadline(mission, sol, plan.shift.end)
     and plan.shift.end - plan.shift.start == mission.staff.shift_minutes
     and every minute in plan.shift.start..plan.shift.end { mission.staff.may_work(minute) }
 }
@@ -21,7 +22,7 @@ spec fn is_workable(mission: Mission, sol: PlannedSol, plan: Plan) -> Bool {
 // Whether no later data has arrived when the shift starts.
 spec fn names_newest_data(mission: Mission, plan: Plan) -> Bool {
   every later: Sol {
-    if later > plan.data_sol { exact_minute(plan.shift.start) < arrival(mission, later) }
+    if later > plan.data_sol { not has_arrived(mission, later, plan.shift.start) }
   }
 }
 
@@ -43,7 +44,7 @@ spec fn can_plan(mission: Mission, previous: Plan?, sol: PlannedSol) -> Bool {
 
 // Whether the plan has its sol's own data, if that comes in time.
 spec fn is_fresh(mission: Mission, sol: PlannedSol, plan: Plan) -> Bool {
-  not mission.has_time_for(sol) or plan.data_sol == mission.data_for(sol).sol
+  not mission.has_time_for(sol) or plan.data_sol == mission.data_for(sol)?.sol
 }
 
 // Whether this is the plan that the rules give this sol: a possible one, with the sol's own data if
