@@ -12,6 +12,7 @@ pub type Window =
   | on_time(data_arrives: Minute, commands_due: Minute)
   | late(data_arrives: Minute, commands_due: Minute)
   | no_data(commands_due: Minute)
+  | cancelled
 
 // `plan` is the sols of the plan that holds this one, or none if it's uncovered.
 pub data Row { sol: PlannedSol, begins: Minute, window: Window, plan: Sols? }
@@ -45,7 +46,7 @@ pub fn horizon(mission: Mission, sols: Sols) -> Int {
 fn Window.new(mission: Mission, sol: PlannedSol) -> Window {
   claim is_true_window(mission, sol, result)
 
-  closes = mission.window_closes(sol)
+  closes = mission.window_closes(sol) else return :cancelled
   opens = mission.window_opens(sol) else return :no_data(closes)
   if mission.is_late(sol) { :late(opens, closes) } else { :on_time(opens, closes) }
 }

@@ -45,8 +45,10 @@ spec fn is_arrival(mission: Mission, sol: PlannedSol, minute: Int) -> Bool {
 }
 
 spec fn is_deadline(mission: Mission, sol: PlannedSol, minute: Int) -> Bool {
-  deadline = mission.clock.exact(MarsTime { sol, time: mission.deadline_time.on(sol) })
-  exact_minute(minute) <= deadline < exact_minute(minute + 1)
+  mission.deadline_time.on(sol) is some(time)
+    and exact_minute(minute)
+      <= mission.clock.exact(MarsTime { sol, time })
+      < exact_minute(minute + 1)
 }
 
 // Whether its times are true, and it's marked late just if no shift fits.
@@ -57,6 +59,7 @@ spec fn is_true_window(mission: Mission, sol: PlannedSol, window: Window) -> Boo
       and (window is :on_time(_, _)) == mission.staff.has_time(opens, closes)
     :no_data(closes) => is_deadline(mission, sol, closes)
       and every data_sol: Sol { not mission.is_data_for(sol, data_sol) }
+    :cancelled => mission.deadline_time.on(sol) is none
   }
 }
 

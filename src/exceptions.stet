@@ -11,7 +11,7 @@ pub type Line =
   | bad(Mistake)
   | off(days: Range)
   | data_time(sols: Range, TimeOfSol?)
-  | deadline_time(sols: Range, TimeOfSol)
+  | deadline_time(sols: Range, TimeOfSol?)
   | max_plan(sols: Range, SolCount)
 
 pub table Mistake | message: LogLine {
@@ -44,8 +44,7 @@ fn read_line(text: Str) -> Line {
     [] => :blank
     ["off", dates] => :off(read_dates(dates))
     ["data", sols, at] => :data_time(read_sols(sols, 0), read_time(at))
-    ["deadline", sols, at] =>
-      :deadline_time(read_sols(sols, 1), read_time(at) else fail Mistake.bad_time)
+    ["deadline", sols, at] => :deadline_time(read_sols(sols, 1), read_time(at))
     ["max-plan", sols, count] => :max_plan(read_sols(sols, 1), read_count(count))
     ["off", ..] => fail Mistake.off_form
     ["data", ..] => fail Mistake.data_form

@@ -85,10 +85,11 @@ test "the first bad line is the one reported" {
   }
 }
 
-test "data and deadlines move to a Mars time, and data may be lost from sol 0 on" {
+test "data and deadlines move to a Mars time, or don't come at all" {
   expect read("data 0-4000000 none") == [:data_time(sols(0, 4_000_000), none)]
   expect read("data 3 9:30") == [:data_time(sols(3, 3), 9 * 3600 + 30 * 60)]
   expect read("deadline 1-2 23:59:59") == [:deadline_time(sols(1, 2), 86_399)]
+  expect read("deadline 7 none") == [:deadline_time(sols(7, 7), none)]
 }
 
 test "a mistaken time is a bad line" {

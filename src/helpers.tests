@@ -30,7 +30,7 @@ pub fn round_mission(data_hour: Int, deadline_hour: Int, take staff: Staff) -> M
   Mission {
     clock: Clock(instant("2027-01-04T00:00:00Z"), 88_800),
     data_time: Varying<TimeOfSol?>(data_hour * 3600),
-    deadline_time: Varying<TimeOfSol>(deadline_hour * 3600),
+    deadline_time: Varying<TimeOfSol?>(deadline_hour * 3600),
     staff,
     max_plan_sols: Varying(3),
   }

@@ -33,6 +33,7 @@ fn window_texts(mission: Mission, window: Window) -> (Text, Text, Text) {
     :on_time(opens, closes) => (earth_text(mission, opens), earth_text(mission, closes), "ok")
     :late(opens, closes) => (earth_text(mission, opens), earth_text(mission, closes), "LATE")
     :no_data(closes) => ("none", earth_text(mission, closes), "NONE")
+    :cancelled => ("-", "none", "-")
   }
 }
 

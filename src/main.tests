@@ -583,3 +583,70 @@ test "data that's moved past the last deadline, and past the last date, isn't wa
       .ends_with("Uncovered: 1\n")
   })
 }
+
+test "one long plan holds a solar conjunction" with scenarios {
+  with_tool(() => {
+    write_file(
+      "conjunction.txt",
+      "deadline 424-437 none  # solar conjunction\ndata 428-433 none\n\nmax-plan 421-423 18\n",
+    )
+    options = "--hours 'mon-fri 07:00-20:00' --zone America/Los_Angeles --first-sol 422"
+    expect calendar_for("{options} --sols 19 --except conjunction.txt") == """
+      Sol  Sol begins                Data for it arrives       Commands due              Data  Plan
+      422  Sun 2028-03-12 07:25 PDT  Sat 2028-03-11 22:13 PST  Sun 2028-03-12 17:11 PDT  LATE  421-422
+      423  Mon 2028-03-13 08:05 PDT  Sun 2028-03-12 23:53 PDT  Mon 2028-03-13 17:51 PDT  ok    423-437
+      424  Tue 2028-03-14 08:45 PDT  -                         none                      -     423-437
+      425  Wed 2028-03-15 09:24 PDT  -                         none                      -     423-437
+      426  Thu 2028-03-16 10:04 PDT  -                         none                      -     423-437
+      427  Fri 2028-03-17 10:43 PDT  -                         none                      -     423-437
+      428  Sat 2028-03-18 11:23 PDT  -                         none                      -     423-437
+      429  Sun 2028-03-19 12:02 PDT  -                         none                      -     423-437
+      430  Mon 2028-03-20 12:42 PDT  -                         none                      -     423-437
+      431  Tue 2028-03-21 13:22 PDT  -                         none                      -     423-437
+      432  Wed 2028-03-22 14:01 PDT  -                         none                      -     423-437
+      433  Thu 2028-03-23 14:41 PDT  -                         none                      -     423-437
+      434  Fri 2028-03-24 15:20 PDT  -                         none                      -     423-437
+      435  Sat 2028-03-25 16:00 PDT  -                         none                      -     423-437
+      436  Sun 2028-03-26 16:40 PDT  -                         none                      -     423-437
+      437  Mon 2028-03-27 17:19 PDT  -                         none                      -     423-437
+      438  Tue 2028-03-28 17:59 PDT  Tue 2028-03-28 09:47 PDT  Wed 2028-03-29 03:44 PDT  ok    438
+      439  Wed 2028-03-29 18:38 PDT  Wed 2028-03-29 10:26 PDT  Thu 2028-03-30 04:24 PDT  ok    439
+      440  Thu 2028-03-30 19:18 PDT  Thu 2028-03-30 11:06 PDT  Fri 2028-03-31 05:04 PDT  ok    440
+
+      Plan     Data from  Shift starts              Shift ends                On Mars
+      421-422  sol 419    Fri 2028-03-10 07:00 PST  Fri 2028-03-10 15:00 PST  sol 420 01:50 to sol 420 09:37
+      423-437  sol 422    Mon 2028-03-13 07:00 PDT  Mon 2028-03-13 15:00 PDT  sol 422 22:56 to sol 423 06:43
+      438      sol 437    Tue 2028-03-28 09:47 PDT  Tue 2028-03-28 17:47 PDT  sol 437 16:00 to sol 437 23:48
+      439      sol 438    Wed 2028-03-29 10:26 PDT  Wed 2028-03-29 18:26 PDT  sol 438 16:00 to sol 438 23:47
+      440      sol 439    Thu 2028-03-30 11:06 PDT  Thu 2028-03-30 19:06 PDT  sol 439 16:00 to sol 439 23:47
+
+      Planned together: 421-422, 423-437
+      Uncovered: none
+
+      """
+  })
+}
+
+test "the message names the first bad line, counting blank lines and comments" with scenarios {
+  with_tool(() => {
+    lines = """
+      data 50-60 none
+      # the same sol in another kind of line is fine
+      deadline 60 none
+
+      data 60-62 18:00
+      data 9-7 none
+
+      """
+    expect with_exceptions(lines, "--hours 'mon-fri 07:00-20:00'")
+      == bad_line("line 5: it names a sol that an earlier line of its kind named")
+  })
+}
+
+test "with no data, no deadlines or no working days at all, every sol is uncovered" with scenarios {
+  line = each("data 0-4000000 none", "deadline 1-4000000 none", "off 0000-01-01..9999-12-31")
+  with_tool(() => {
+    expect with_exceptions(line).stdout
+      .ends_with("No plan holds any of these sols.\n\nPlanned together: none\nUncovered: 1-37\n")
+  })
+}

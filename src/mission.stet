@@ -11,36 +11,41 @@ pub type SolCount = Int where 1 <= it <= max_sol
 
 pub data Mission {
   clock: Clock,
-  data_time: Varying<TimeOfSol?>,  // none if it's lost
-  deadline_time: Varying<TimeOfSol>,
+  data_time: Varying<TimeOfSol?>,      // none if it's lost
+  deadline_time: Varying<TimeOfSol?>,  // none if it's cancelled
   staff: Staff,
   max_plan_sols: Varying<SolCount>,  // by the sol on which the plan begins
 }
 
 // Returns none if this sol's data is lost.
 pub fn Mission.arrival(self, data_sol: Sol) -> MarsTime? {
+  claim result?.time == @data_time.on(data_sol) and (result?.sol else data_sol) == data_sol
+
   MarsTime { sol: data_sol, time: try @data_time.on(data_sol) }
 }
 
-pub fn Mission.deadline_for(self, sol: PlannedSol) -> MarsTime {
-  claim result.sol == sol and result.time == @deadline_time.on(sol)
+// Returns none if this sol's deadline is cancelled.
+pub fn Mission.deadline_for(self, sol: PlannedSol) -> MarsTime? {
+  claim result?.time == @deadline_time.on(sol) and (result?.sol else sol) == sol
 
-  MarsTime { sol, time: @deadline_time.on(sol) }
+  MarsTime { sol, time: try @deadline_time.on(sol) }
 }
 
 // Whether this is the last arrival before the sol's deadline, and isn't before an earlier sol's.
 // Data that arrives at the very time of a deadline is for the next one.
 pub spec fn Mission.is_data_for(self, sol: PlannedSol, data_sol: Sol) -> Bool {
   arrives = @arrival(data_sol) else return false
-  due = @deadline_for(sol)
+  due = @deadline_for(sol) else return false
   arrives.is_before(due)
     and (every later in data_sol + 1..=max_sol {
       if @arrival(later) is some(next) { not next.is_before(due) }
     })
-    and every earlier in 1..sol { not arrives.is_before(@deadline_for(earlier)) }
+    and every earlier in 1..sol {
+      if @deadline_for(earlier) is some(passed) { not arrives.is_before(passed) }
+    }
 }
 
-// Returns when this sol's own data arrives, or none if it has no data.
+// Returns when this sol's own data arrives, or none if it has no data or no deadline.
 pub fn Mission.data_for(self, sol: PlannedSol) -> MarsTime? {
   claim if result is some(arrives) {
     @is_data_for(sol, arrives.sol) and @arrival(arrives.sol) == arrives
@@ -50,9 +55,20 @@ pub fn Mission.data_for(self, sol: PlannedSol) -> MarsTime? {
     every data_sol: Sol { not @is_data_for(sol, data_sol) }
   }
 
-  if @arrival(sol) is some(arrives) and arrives.is_before(@deadline_for(sol)) { return arrives }
-  arrives = try @arrival(sol - 1)
-  if sol > 1 and arrives.is_before(@deadline_for(sol - 1)) { none } else { arrives }
+  due = try @deadline_for(sol)
+  if @arrival(sol) is some(arrives) and arrives.is_before(due) { return arrives }
+
+  // This stops at the last deadline, so just one sol looks back through each run of cancelled ones.
+  for earlier in reverse 1..sol {
+    if @deadline_for(earlier) is some(passed) {
+      arrives = try @arrival(earlier)
+      return if arrives.is_before(passed) { none } else { arrives }
+    }
+
+    if @arrival(earlier) is some(arrives) { return arrives }
+  }
+
+  @arrival(0)
 }
 
 // Returns the first whole minute at which the staff have the data of this sol.
@@ -74,19 +90,34 @@ pub fn Mission.window_opens(self, sol: PlannedSol) -> Minute? {
   @clock.minute_at_or_after(try @data_for(sol))
 }
 
-pub fn Mission.window_closes(self, sol: PlannedSol) -> Minute {
-  claim exact_minute(result) <= @clock.exact(@deadline_for(sol)) < exact_minute(result + 1)
+pub fn Mission.window_closes(self, sol: PlannedSol) -> Minute? {
+  claim (result is none) == (@deadline_for(sol) is none)
+  claim if result is some(minute) and @deadline_for(sol) is some(due) {
+    exact_minute(minute) <= @clock.exact(due) < exact_minute(minute + 1)
+  }
 
-  @clock.minute_at_or_before(@deadline_for(sol))
+  @clock.minute_at_or_before(try @deadline_for(sol))
+}
+
+// Returns a minute by which this sol has begun, and every window up to its own has closed.
+pub fn Mission.all_due_by(self, sol: PlannedSol) -> Minute {
+  claim @clock.minute_at_or_before(MarsTime { sol, time: 0 }) <= result
+  claim every earlier in 1..=sol {
+    if @window_closes(earlier) is some(closes) { closes <= result }
+  }
+
+  @clock.minute_at_or_before(@deadline_for(sol) else MarsTime { sol, time: 0 })
 }
 
 // Returns the earliest shift inside this sol's own window.
 pub fn Mission.on_time_shift(self, sol: PlannedSol) -> Shift? {
-  @staff.earliest_shift(try @window_opens(sol), @window_closes(sol))
+  @staff.earliest_shift(try @window_opens(sol), try @window_closes(sol))
 }
 
 pub spec fn Mission.has_time_for(self, sol: PlannedSol) -> Bool {
-  @window_opens(sol) is some(opens) and @staff.has_time(opens, @window_closes(sol))
+  @window_opens(sol) is some(opens)
+    and @window_closes(sol) is some(closes)
+    and @staff.has_time(opens, closes)
 }
 
 // Whether no shift fits between this sol's own data and its deadline.

@@ -46,3 +46,12 @@ test "data that's moved to the very time of a deadline is for the next one" {
 test "sol 0 has no deadline, so its data is sol 1's if there's no newer" {
   expect excepting(office(3, 21), "data 1-2 none").data_sols(3) == [0, none, 3]
 }
+
+test "a cancelled deadline counts as no deadline, so data from before it is for the next one" {
+  cancelled = excepting(office(16, 10), "deadline 2-3 none")
+  expect cancelled.data_sols(4) == [0, none, none, 3]
+  expect excepting(cancelled, "data 2-3 none").data_sols(4) == [0, none, none, 1]
+  expect excepting(cancelled, "data 1-3 none").data_sols(4) == [0, none, none, none]
+  expect excepting(office(16, 10), "deadline 1-3 none\ndata 1-3 none").data_sols(4)
+    == [none, none, none, 0]
+}

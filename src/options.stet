@@ -87,7 +87,7 @@ pub fn Options.request(self, lines: [Line]) -> Request {
   claim if succeeds {
     mission = result.mission
     begins = mission.clock.minute_at_or_before(MarsTime { sol: 0, time: 0 })
-    ends = mission.window_closes(horizon(mission, result.sols))
+    ends = mission.all_due_by(horizon(mission, result.sols))
     every minute in begins..=ends { is_whole_minutes_from_utc(mission.staff.zone, minute) }
   }
 
@@ -101,7 +101,7 @@ pub fn Options.request(self, lines: [Line]) -> Request {
   var mission = Mission {
     clock: Clock(@start, @sol_length),
     data_time: Varying<TimeOfSol?>(@data_time.seconds),
-    deadline_time: Varying(@deadline.seconds),
+    deadline_time: Varying<TimeOfSol?>(@deadline.seconds),
     staff,
     max_plan_sols: Varying(@max_plan),
   }
@@ -116,7 +116,7 @@ pub fn Options.request(self, lines: [Line]) -> Request {
 
 fn check_dates(mission: Mission, sols: Sols) {
   begins = mission.clock.minute_at_or_before(MarsTime { sol: 0, time: 0 })
-  ends = mission.window_closes(PlannedSol.of(horizon(mission, sols)) else fail Problem.out_of_dates)
+  ends = mission.all_due_by(PlannedSol.of(horizon(mission, sols)) else fail Problem.out_of_dates)
 
   // A day's margin leaves room for any zone's offset.
   if begins < first_minute + 24 * 60 or ends > last_minute - 24 * 60 { fail Problem.out_of_dates }

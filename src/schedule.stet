@@ -43,6 +43,20 @@ fn newest_data(mission: Mission, minute: Minute, by: Sol) -> Sol {
   data_sol
 }
 
+// Returns the first sol in `from..=through` whose deadline isn't cancelled, or before this minute.
+fn first_due_after(
+  mission: Mission,
+  minute: Minute,
+  from: PlannedSol,
+  through: PlannedSol,
+) -> PlannedSol? {
+  for sol in from..through + 1 {
+    if mission.window_closes(sol) is some(closes) and minute <= closes { return sol }
+  }
+
+  none
+}
+
 // Returns the first upload in `from..=through` that can follow `previous`. That plan went up on the
 // sol before `from`, and is none if that's sol 0.
 fn next_upload(mission: Mission, previous: Plan?, from: Int, through: PlannedSol) -> Upload? {
@@ -59,14 +73,13 @@ fn next_upload(mission: Mission, previous: Plan?, from: Int, through: PlannedSol
   proof own_data_is_new(mission, previous, from)
   proof possible_plans_are_searched(mission, previous, from, through)
   opens = try ready_after(mission, previous, through)
-  closes = mission.window_closes(through)
+  closes = mission.all_due_by(through)
 
   // Data that comes after the last deadline may be past the last date too.
   if opens > closes { return none }
   earliest = try mission.staff.earliest_shift(opens, closes)
 
-  var sol = from
-  while mission.window_closes(sol) < earliest.end { sol += 1 }
+  sol = try first_due_after(mission, earliest.end, from, through)
 
   // If the sol's own data comes in time, it's worth waiting for.
   shift = mission.on_time_shift(sol) else earliest

@@ -135,7 +135,7 @@ fn World.mission(self, lines: [Line]) -> Mission {
   var mission = Mission {
     clock: Clock(time.Timestamp.of(@start()), EarthSeconds.units(@length_ms() * 1_000_000)),
     data_time: Varying<TimeOfSol?>(@data_time),
-    deadline_time: Varying(@deadline_time),
+    deadline_time: Varying<TimeOfSol?>(@deadline_time),
     staff: Staff { ..staff_with([], 1, @place.zone_name), periods, shift_minutes: @shift_minutes },
     max_plan_sols: Varying(@max_plan_sols),
   }
@@ -154,7 +154,7 @@ fn World.data_time_on(self, lines: [Line], sol: Int) -> Int? {
   @data_time
 }
 
-fn World.deadline_time_on(self, lines: [Line], sol: Int) -> Int {
+fn World.deadline_time_on(self, lines: [Line], sol: Int) -> Int? {
   for line in lines {
     if line is :deadline_time(sols, at) and is_in(sols, sol) { return at }
   }
@@ -200,7 +200,13 @@ fn World.model(self, lines: [Line], sols: Int) -> List<(Int, Plan)?> {
   var current: (Int, Plan)? = none
   var last_data = -1, last_shift_ends = start
   for sol in 1..=sols {
-    deadline = start + sol * sol_length + @deadline_time_on(lines, sol) * @length_ms()
+    if current is some((first, _)) and sol - first >= @room(lines, first) { current = none }
+    due_at = @deadline_time_on(lines, sol) else {
+      result.push(current)
+      continue
+    }
+
+    deadline = start + sol * sol_length + due_at * @length_ms()
     own = arrivals.filter(((_, arrival)) => arrival < deadline).last()
     in_time = shifts.filter(shift => shift.end * minute_length <= deadline).filter_map(shift => {
       newest = try arrivals.last_where(((_, arrival)) => arrival <= shift.start * minute_length)
@@ -223,7 +229,6 @@ fn World.model(self, lines: [Line], sols: Int) -> List<(Int, Plan)?> {
     }
 
     deadlines.push(deadline)
-    if current is some((first, _)) and sol - first >= @room(lines, first) { current = none }
     result.push(current)
   }
 
@@ -337,7 +342,8 @@ fn some_ranges(edit rng: random.Rng, first: Int) -> List<Range> {
   ranges
 }
 
-fn some_time(edit rng: random.Rng) -> TimeOfSol {
+fn some_time(edit rng: random.Rng) -> TimeOfSol? {
+  if rng.below(2) == 0 { return none }
   if rng.below(3) == 0 { rng.below(86_400) } else { rng.below(6) * 4 * 3600 }
 }
 
@@ -348,10 +354,7 @@ fn some_exceptions(edit rng: random.Rng, world: World) -> List<Line> {
     lines.push(:off(Range { first, last: first + rng.below(3) }))
   }
 
-  for sols in some_ranges(edit rng, 0) {
-    lines.push(:data_time(sols, if rng.below(2) == 0 { none } else { some_time(edit rng) }))
-  }
-
+  for sols in some_ranges(edit rng, 0) { lines.push(:data_time(sols, some_time(edit rng))) }
   for sols in some_ranges(edit rng, 1) { lines.push(:deadline_time(sols, some_time(edit rng))) }
   for sols in some_ranges(edit rng, 1) { lines.push(:max_plan(sols, 1 + rng.below(8))) }
   rng.shuffle(edit lines)

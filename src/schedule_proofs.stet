@@ -24,9 +24,10 @@ proof fn possible_plans_are_searched(
       if is_possible(mission, previous, sol, plan) {
         ready_after(mission, previous, through) is some(opens)
           and opens <= plan.shift.start
+          and mission.window_closes(sol) is some(closes)
           and plan.shift.start + mission.staff.shift_minutes
-            <= mission.window_closes(sol)
-            <= mission.window_closes(through)
+            <= closes
+            <= mission.all_due_by(through)
           and mission.staff.may_start(plan.shift.start)
       }
     }

@@ -8,7 +8,8 @@ spec fn has_arrived(mission: Mission, data_sol: Sol, minute: Int) -> Bool {
 }
 
 spec fn meets_deadline(mission: Mission, sol: Sol, minute: Int) -> Bool {
-  exact_minute(minute) <= mission.clock.exact(MarsTime { sol, time: mission.deadline_time.on(sol) })
+  mission.deadline_time.on(sol) is some(time)
+    and exact_minute(minute) <= mission.clock.exact(MarsTime { sol, time })
 }
 
 // Whether the staff can really make this plan for this sol's deadline.
