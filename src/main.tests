@@ -650,3 +650,31 @@ test "with no data, no deadlines or no working days at all, every sol is uncover
       .ends_with("No plan holds any of these sols.\n\nPlanned together: none\nUncovered: 1-37\n")
   })
 }
+
+test "a late sol after a conjunction waits for the newest data that it can use" with scenarios {
+  with_tool(() => {
+    write_file("except.txt", "deadline 3-6 none\nmax-plan 2 4\ndata 7 none")
+    options = "--sol-length 86400 --hours 08:00-17:00"
+    expect calendar_for("{options} --sols 9 --except except.txt") == """
+      Sol  Sol begins                Data for it arrives       Commands due              Data  Plan
+        1  Tue 2027-01-05 00:00 UTC  Mon 2027-01-04 16:00 UTC  Tue 2027-01-05 09:30 UTC  LATE  UNCOVERED
+        2  Wed 2027-01-06 00:00 UTC  Tue 2027-01-05 16:00 UTC  Wed 2027-01-06 09:30 UTC  LATE  2-5
+        3  Thu 2027-01-07 00:00 UTC  -                         none                      -     2-5
+        4  Fri 2027-01-08 00:00 UTC  -                         none                      -     2-5
+        5  Sat 2027-01-09 00:00 UTC  -                         none                      -     2-5
+        6  Sun 2027-01-10 00:00 UTC  -                         none                      -     UNCOVERED
+        7  Mon 2027-01-11 00:00 UTC  Sun 2027-01-10 16:00 UTC  Mon 2027-01-11 09:30 UTC  LATE  7
+        8  Tue 2027-01-12 00:00 UTC  none                      Tue 2027-01-12 09:30 UTC  NONE  8-9
+        9  Wed 2027-01-13 00:00 UTC  Tue 2027-01-12 16:00 UTC  Wed 2027-01-13 09:30 UTC  LATE  8-9
+
+      Plan  Data from  Shift starts              Shift ends                On Mars
+      2-5   sol 0      Tue 2027-01-05 08:00 UTC  Tue 2027-01-05 16:00 UTC  sol 1 08:00 to sol 1 16:00
+      7     sol 5      Sun 2027-01-10 08:00 UTC  Sun 2027-01-10 16:00 UTC  sol 6 08:00 to sol 6 16:00
+      8-9   sol 6      Mon 2027-01-11 08:00 UTC  Mon 2027-01-11 16:00 UTC  sol 7 08:00 to sol 7 16:00
+
+      Planned together: 2-5, 8-9
+      Uncovered: 1, 6
+
+      """
+  })
+}

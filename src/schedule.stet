@@ -57,6 +57,17 @@ fn first_due_after(
   none
 }
 
+// Chooses a late sol's shift, given the earliest that's allowed. After a cancelled deadline, that
+// one's data could be weeks old, so the shift waits for the newest data that any can have.
+fn late_shift(mission: Mission, sol: PlannedSol, earliest: Shift) -> Shift {
+  if sol == 1 or mission.deadline_for(sol - 1) is not none { return earliest }
+  closes = mission.window_closes(sol) else panic("a sol that gets a plan has a deadline")
+  data_sol = newest_data(mission, mission.staff.latest_start(earliest.start, closes), sol)
+  arrives = mission.data_arrives(data_sol) else panic("the newest data isn't lost")
+  mission.staff.earliest_shift(max(earliest.start, arrives), closes)
+    else panic("the latest shift has that data")
+}
+
 // Returns the first upload in `from..=through` that can follow `previous`. That plan went up on the
 // sol before `from`, and is none if that's sol 0.
 fn next_upload(mission: Mission, previous: Plan?, from: Int, through: PlannedSol) -> Upload? {
@@ -82,7 +93,7 @@ fn next_upload(mission: Mission, previous: Plan?, from: Int, through: PlannedSol
   sol = try first_due_after(mission, earliest.end, from, through)
 
   // If the sol's own data comes in time, it's worth waiting for.
-  shift = mission.on_time_shift(sol) else earliest
+  shift = mission.on_time_shift(sol) else late_shift(mission, sol, earliest)
   Upload { sol, plan: Plan { shift, data_sol: newest_data(mission, shift.start, sol) } }
 }
 

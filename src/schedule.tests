@@ -2,7 +2,7 @@ import random
 import time
 import tzdata
 import ./exceptions { Line }
-import ./helpers { instant, round_mission, staff_with, utc }
+import ./helpers { excepting, instant, round_mission, staff_with, utc }
 import ./hours { Period }
 import ./mars { Clock, EarthSeconds, TimeOfSol }
 import ./staff { Staff }
@@ -69,6 +69,18 @@ test "a shift that's longer than a sol never overlaps the next" {
   // Each starts as the last one ends, since newer data has come by then.
   starts = groups.filter_map(group => group.plan?.shift.start)
   expect starts == List.filled_by(6, count => utc("2027-01-04 06:10") + count * 30 * 60)
+}
+
+test "after a cancelled deadline, a sol that's late or has no data waits for the newest there is" {
+  // Sol 14 is late and is due at 09:20 on 18 January.
+  late = excepting(office("08:00-20:00"), "deadline 3-13 none")
+  shift = Shift { start: utc("2027-01-17 08:00"), end: utc("2027-01-17 16:00") }
+  expect schedule(late, 14).last()?.plan == Plan { shift, data_sol: 12 }
+
+  // Sol 12's data came before its deadline, so sol 14 has none.
+  no_data = excepting(office("08:00-20:00"), "deadline 12 7:00\ndeadline 13 none\ndata 13 none")
+  expect no_data.data_for(14) is none
+  expect schedule(no_data, 14).last()?.plan == Plan { shift, data_sol: 12 }
 }
 
 // A small world for the model.
@@ -218,9 +230,14 @@ fn World.model(self, lines: [Line], sols: Int) -> List<(Int, Plan)?> {
       chosen = in_time.first_where(plan => plan.shift.start * minute_length >= arrival)
     }
 
-    allowed = in_time.filter(plan => {
+    var allowed = in_time.filter(plan => {
       plan.data_sol > last_data and plan.shift.start * minute_length >= last_shift_ends
     })
+
+    if sol > 1 and @deadline_time_on(lines, sol - 1) is none {
+      newest = allowed.map(plan => plan.data_sol).max()
+      allowed.retain(plan => plan.data_sol == newest)
+    }
 
     if (chosen else allowed.first()) is some(plan) {
       current = (sol, plan)

@@ -48,16 +48,25 @@ spec fn is_fresh(mission: Mission, sol: PlannedSol, plan: Plan) -> Bool {
   not mission.has_time_for(sol) or plan.data_sol == mission.data_for(sol)?.sol
 }
 
+// Whether the plan is as good as the other. It's better to start earlier, but after a cancelled
+// deadline, newer data comes first.
+spec fn is_as_good(mission: Mission, sol: PlannedSol, plan: Plan, other: Plan) -> Bool {
+  if sol > 1 and mission.deadline_time.on(sol - 1) is none and plan.data_sol != other.data_sol {
+    plan.data_sol > other.data_sol
+  } else {
+    plan.shift.start <= other.shift.start
+  }
+}
+
 // Whether this is the plan that the rules give this sol: a possible one, with the sol's own data if
-// that comes in time, whose shift starts as early as any such plan's, and which names its data
-// truly.
+// that comes in time, which is as good as any such plan, and which names its data truly.
 pub spec fn is_best_plan(mission: Mission, previous: Plan?, sol: PlannedSol, plan: Plan) -> Bool {
   is_possible(mission, previous, sol, plan)
     and is_fresh(mission, sol, plan)
     and names_newest_data(mission, plan)
     and every other: Plan {
       if is_possible(mission, previous, sol, other) and is_fresh(mission, sol, other) {
-        plan.shift.start <= other.shift.start
+        is_as_good(mission, sol, plan, other)
       }
     }
 }

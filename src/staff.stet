@@ -130,3 +130,26 @@ pub fn Staff.earliest_shift(self, from: DatedMinute, by: DatedMinute) -> Shift? 
 
   none
 }
+
+// Returns the latest start of a shift that ends by `by`, given one such start. It halves the time
+// that's left to search, since a conjunction may be very long.
+pub fn Staff.latest_start(self, known: DatedMinute, by: DatedMinute) -> DatedMinute {
+  proved require @may_start(known) and known + @shift_minutes <= by
+  claim known <= result <= by - @shift_minutes and @may_start(result)
+  claim every start in result + 1..=by - @shift_minutes { not @may_start(start) }
+
+  var latest = known, too_late = by - @shift_minutes + 1
+  while latest + 1 < too_late {
+    invariant known <= latest < too_late <= by - @shift_minutes + 1 and @may_start(latest)
+    invariant every start in too_late..=by - @shift_minutes { not @may_start(start) }
+
+    middle = latest + (too_late - latest) / 2
+    if @earliest_shift(middle, too_late - 1 + @shift_minutes) is some(shift) {
+      latest = shift.start
+    } else {
+      too_late = middle
+    }
+  }
+
+  latest
+}

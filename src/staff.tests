@@ -72,3 +72,12 @@ test "a day off that the clocks skip takes no time" {
   team = staff_with(["00:00-24:00"], 8, "Pacific/Apia").off("2011-12-30", "2011-12-30")
   expect team.starts("2011-12-30 06:00", "2012-01-20 00:00") == utc("2011-12-30 06:00")
 }
+
+test "the latest shift ends with the hours or at the deadline, however long the search" {
+  team = staff_with(["mon-fri 08:00-20:00"], 8).off("2027-01-11", "9000-01-01")
+  known = utc("2027-01-04 08:00")
+  expect team.latest_start(known, utc("2027-01-04 16:00")) == known
+  expect team.latest_start(known, utc("2027-01-05 15:59")) == utc("2027-01-04 12:00")
+  expect team.latest_start(known, utc("2027-01-05 16:01")) == utc("2027-01-05 08:01")
+  expect team.latest_start(known, utc("8000-01-01 00:00")) == utc("2027-01-08 12:00")
+}
