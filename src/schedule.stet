@@ -32,11 +32,11 @@ fn ready_after(mission: Mission, previous: Plan?, through: PlannedSol) -> Minute
   none
 }
 
-// Returns the sol of the newest data that has arrived by this minute. Some has to have, and the
-// minute can't be after the sol `by`.
-fn newest_data(mission: Mission, minute: Minute, by: Sol) -> Sol {
-  var data_sol = by
-  while not (mission.data_arrives(data_sol) is some(arrives) and arrives <= minute) {
+// Returns the sol of the newest data that has arrived by this minute. Some has to have.
+fn newest_data(mission: Mission, minute: Minute) -> Sol {
+  now = mission.clock.mars_time(minute)
+  var data_sol = now.sol
+  while not (mission.arrival(data_sol) is some(arrives) and not now.is_before(arrives)) {
     data_sol -= 1
   }
 
@@ -57,12 +57,17 @@ fn first_due_after(
   none
 }
 
-// Chooses a late sol's shift, given the earliest that's allowed. After a cancelled deadline, that
-// one's data could be weeks old, so the shift waits for the newest data that any can have.
-fn late_shift(mission: Mission, sol: PlannedSol, earliest: Shift) -> Shift {
+// Chooses a sol's shift, given the earliest that could follow the previous plan.
+fn choose_shift(mission: Mission, sol: PlannedSol, earliest: Shift) -> Shift {
+  // If the sol's own data comes in time, it's worth waiting for.
+  if mission.window_opens(sol) is some(opens) and opens <= earliest.start { return earliest }
+  if mission.on_time_shift(sol) is some(shift) { return shift }
   if sol == 1 or mission.deadline_for(sol - 1) is not none { return earliest }
+
+  // After a cancelled deadline, the earliest shift's data could be weeks old. So a late sol waits
+  // for the newest data that any shift can have.
   closes = mission.window_closes(sol) else panic("a sol that gets a plan has a deadline")
-  data_sol = newest_data(mission, mission.staff.latest_start(earliest.start, closes), sol)
+  data_sol = newest_data(mission, mission.staff.latest_start(earliest.start, closes))
   arrives = mission.data_arrives(data_sol) else panic("the newest data isn't lost")
   mission.staff.earliest_shift(max(earliest.start, arrives), closes)
     else panic("the latest shift has that data")
@@ -91,10 +96,8 @@ fn next_upload(mission: Mission, previous: Plan?, from: Int, through: PlannedSol
   earliest = try mission.staff.earliest_shift(opens, closes)
 
   sol = try first_due_after(mission, earliest.end, from, through)
-
-  // If the sol's own data comes in time, it's worth waiting for.
-  shift = mission.on_time_shift(sol) else late_shift(mission, sol, earliest)
-  Upload { sol, plan: Plan { shift, data_sol: newest_data(mission, shift.start, sol) } }
+  shift = choose_shift(mission, sol, earliest)
+  Upload { sol, plan: Plan { shift, data_sol: newest_data(mission, shift.start) } }
 }
 
 // Groups sols 1 to `through`, in order.

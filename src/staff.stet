@@ -83,9 +83,12 @@ fn Staff.stretch(self, from: DatedMinute, limit: DatedMinute) -> (Bool, DatedMin
   shown = @wall_clock(from)
   var end = @next_clock_change(from, limit)
 
-  days = Range { first: day_number(shown), last: day_number(shown + end - 1 - from) }
-  end = min(end, from + (@is_day_off.steady_through(days) + 1) * minutes_per_day - shown)
-  if @is_day_off.on(days.first) { return (false, end) }
+  // This is the program's busiest function, so it only works out dates if there are days off.
+  if not @is_day_off.is_always(false) {
+    days = Range { first: day_number(shown), last: day_number(shown + end - 1 - from) }
+    end = min(end, from + (@is_day_off.steady_through(days) + 1) * minutes_per_day - shown)
+    if @is_day_off.on(days.first) { return (false, end) }
+  }
 
   now = time_of_week(shown)
   spec working_days_end = end

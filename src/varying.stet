@@ -21,6 +21,15 @@ pub fn Varying.new<V: Plain + Equal>(usual: V) -> Varying<V> {
   Varying { usual, changes: [] }
 }
 
+// Whether this is the usual value, and no range has been given one.
+pub fn Varying.is_always(self, value: V) -> Bool {
+  claim if result {
+    every at: Int { @on(at) == value }
+  }
+
+  @changes.is_empty() and @usual == value
+}
+
 // Returns how many of the changes end before this sol or day.
 fn Varying.changes_before(self, at: Int) -> Int {
   claim 0 <= result <= @changes.size
@@ -29,12 +38,13 @@ fn Varying.changes_before(self, at: Int) -> Int {
   @changes.partition_point(change => change.range.last < at)
 }
 
-pub fn Varying.on(self, at: Int) -> V {
+pub inline fn Varying.on(self, at: Int) -> V {
   claim if not @is_changed(at) { result == @usual }
   claim every change in @changes {
     if change.range.has(at) { result == change.value }
   }
 
+  if @changes.is_empty() { return @usual }
   next = @changes.get(@changes_before(at)) else return @usual
   if next.range.first <= at { next.value } else { @usual }
 }
