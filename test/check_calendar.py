@@ -9,8 +9,8 @@ import random
 import re
 import subprocess
 from collections import Counter
-from dataclasses import dataclass
-from datetime import date, datetime, timezone
+from dataclasses import dataclass, field, replace
+from datetime import date, datetime, timedelta, timezone
 from fractions import Fraction
 from zoneinfo import ZoneInfo
 
@@ -59,6 +59,23 @@ class Hours:
 
 
 @dataclass
+class Line:
+    """An exception. Its ends are dates for "off", and else sols. A time that's None is `none`."""
+    kind: str
+    first: object
+    last: object
+    value: object = None
+
+    def __str__(self):
+        ends = dict.fromkeys([str(self.first), str(self.last)])
+        if self.kind == "off":
+            return f"off {'..'.join(ends)}"
+        value = ("none" if self.value is None
+                 else self.value if self.kind == "max-plan" else clock_text(self.value))
+        return f"{self.kind} {'-'.join(ends)} {value}"
+
+
+@dataclass
 class Mission:
     """`data` and `deadline` are in Mars seconds. `shift` and every instant are in Earth minutes."""
     start: str
@@ -71,6 +88,7 @@ class Mission:
     deadline: int = 9 * 3600 + 30 * 60
     shift: int = 7 * 60
     max_plan: int = 3
+    lines: list = field(default_factory=list)
 
     def __post_init__(self):
         whole, _, fraction = self.start.removesuffix("Z").partition(".")
@@ -84,25 +102,58 @@ class Mission:
             "--data", clock_text(self.data), "--deadline", clock_text(self.deadline),
             "--shift", f"{self.shift // 60}h{self.shift % 60}m", "--max-plan", str(self.max_plan),
             "--first-sol", str(self.first_sol), "--sols", str(self.sols),
-        ] + [word for hours in self.hours for word in ("--hours", str(hours))]
+        ] + [word for hours in self.hours for word in ("--hours", str(hours))] + (
+            ["--except", "except.txt"] if self.lines else [])
 
     def exact(self, sol, mars_seconds):
         return self.landing + (sol + Fraction(mars_seconds, 86400)) * self.sol_minutes
 
+    def value(self, kind, at, usual):
+        return next((line.value for line in self.lines
+                     if line.kind == kind and line.first <= at <= line.last), usual)
+
+    def arrival(self, sol):
+        time = self.value("data", sol, self.data)
+        return None if time is None else self.exact(sol, time)
+
+    def due(self, sol):
+        time = self.value("deadline", sol, self.deadline)
+        return None if time is None else self.exact(sol, time)
+
+    def room(self, sol):
+        return self.value("max-plan", sol, self.max_plan)
+
+    def is_off(self, day):
+        return any(line.kind == "off" and line.first <= day <= line.last for line in self.lines)
+
+    def arrivals(self, first, last):
+        """Yields each sol whose data isn't lost, and when it arrives, from the last to the first."""
+        for sol in range(last, first - 1, -1):
+            if (arrival := self.arrival(sol)) is not None:
+                yield sol, arrival
+
     def newest_data(self, minute):
-        return math.floor((minute - self.exact(0, self.data)) / self.sol_minutes)
+        today = math.floor((minute - self.landing) / self.sol_minutes)
+        return next(sol for sol, arrival in self.arrivals(0, today) if arrival <= minute)
 
     def window(self, sol):
-        due = self.exact(sol, self.deadline)
-        arrivals = [self.exact(each, self.data) for each in (sol - 1, sol)]
-        return math.ceil(max(each for each in arrivals if each < due)), math.floor(due)
+        """An end is None if the sol has no data, or no deadline."""
+        due = self.due(sol)
+        if due is None:
+            return None, None
+        arrival = next((arrival for _, arrival in self.arrivals(0, sol) if arrival < due), None)
+        passed = next((at for at in map(self.due, range(sol - 1, 0, -1)) if at is not None), None)
+        if arrival is None or passed is not None and arrival < passed:
+            return None, math.floor(due)
+        return math.ceil(arrival), math.floor(due)
 
     def wall(self, minute):
         return datetime.fromtimestamp(minute * 60, timezone.utc).astimezone(ZoneInfo(self.zone))
 
     def is_permitted(self, minute):
         now = self.wall(minute)
-        return any(hours.permit(now.weekday(), now.hour * 60 + now.minute) for hours in self.hours)
+        return not self.is_off(now.date()) and any(
+            hours.permit(now.weekday(), now.hour * 60 + now.minute) for hours in self.hours)
 
     def earth(self, minute):
         return self.wall(minute).strftime("%a %Y-%m-%d %H:%M %Z")
@@ -128,7 +179,7 @@ def shift_finder(mission, last_sol):
     for minute in range(origin, math.ceil(mission.exact(last_sol + 1, 0)), 15):
         now = mission.wall(minute)
         at = now.weekday() * 1440 + now.hour * 60 + now.minute
-        quarters.append(week[at:at + 15])
+        quarters.append("." * 15 if mission.is_off(now.date()) else week[at:at + 15])
     permitted = "".join(quarters)
 
     def find(opens, closes):
@@ -139,21 +190,27 @@ def shift_finder(mission, last_sol):
 
 
 def plan_by_the_rules(mission):
-    """Follows README.md's four rules. Returns the late sols, and each plan's start and sols."""
-    last_sol = mission.first_sol + mission.sols + mission.max_plan
+    """Follows README.md's rules. Returns the sols not on time, and each plan's start and sols."""
+    last_sol = max(sol + mission.room(sol) for sol in range(1, mission.first_sol + mission.sols + 1))
     find, late, plans = shift_finder(mission, last_sol), set(), []
-    new_data, last_end = mission.exact(0, mission.data), -math.inf
+    last_data, last_end = -1, -math.inf
     for sol in range(1, last_sol + 1):
         opens, closes = mission.window(sol)
-        start = find(opens, closes)
+        start = None if opens is None else find(opens, closes)
         if start is None:
             late.add(sol)
-            start = find(max(new_data, last_end), closes)
+        if start is None and closes is not None:
+            # The earliest shift after each arrival that's new enough, from the newest to the oldest.
+            starts = [find(max(arrival, last_end), closes)
+                      for _, arrival in mission.arrivals(last_data + 1, sol)]
+            starts = [start for start in starts if start is not None]
+            if starts:
+                start = starts[0] if sol > 1 and mission.due(sol - 1) is None else starts[-1]
         if start is not None:
             plans.append((start, [sol]))
-            new_data = mission.exact(mission.newest_data(start) + 1, mission.data)
+            last_data = mission.newest_data(start)
             last_end = start + mission.shift
-        elif plans and len(plans[-1][1]) < mission.max_plan:
+        elif plans and len(plans[-1][1]) < mission.room(plans[-1][1][0]):
             plans[-1][1].append(sol)
     return late, plans
 
@@ -163,8 +220,8 @@ def check_no_harm(mission, calendar, plans, summary):
     listed, previous_end, previous_arrival = [], -math.inf, -math.inf
     for name, data, starts, ends, on_mars in plans:
         begin, end = mission.minute_of(starts), mission.minute_of(ends)
-        arrival = mission.exact(int(data[4:]), mission.data)
-        due = mission.exact(sols_in(name)[0], mission.deadline)
+        arrival, due = mission.arrival(int(data[4:])), mission.due(sols_in(name)[0])
+        assert arrival is not None and due is not None, name
         assert previous_arrival < arrival and max(arrival, previous_end) <= begin, name
         assert begin + mission.shift == end <= due, name
         assert all(mission.is_permitted(minute) for minute in range(begin, end)), name
@@ -176,6 +233,15 @@ def check_no_harm(mission, calendar, plans, summary):
         listed += [(sol, "UNCOVERED") for sol in sols_in(run)]
     for row in calendar:
         assert [name for sol, name in listed if sol == int(row[0])] == [row[-1]], row
+
+
+def window_texts(mission, sol, is_late):
+    opens, closes = mission.window(sol)
+    if closes is None:
+        return "-", "none", "-"
+    if opens is None:
+        return "none", mission.earth(closes), "NONE"
+    return mission.earth(opens), mission.earth(closes), "LATE" if is_late else "ok"
 
 
 def check_rules(mission, calendar, plans, summary, seen):
@@ -190,8 +256,8 @@ def check_rules(mission, calendar, plans, summary, seen):
 
     names = {sol: name_of(sols) for _, sols in wanted for sol in sols}
     assert calendar == [
-        [str(sol), *map(mission.earth, (math.floor(mission.exact(sol, 0)), *mission.window(sol))),
-         "LATE" if sol in late else "ok", names.get(sol, "UNCOVERED")]
+        [str(sol), mission.earth(math.floor(mission.exact(sol, 0))),
+         *window_texts(mission, sol, sol in late), names.get(sol, "UNCOVERED")]
         for sol in shown
     ]
 
@@ -213,8 +279,7 @@ def check_rules(mission, calendar, plans, summary, seen):
         "on time": any(sol not in late for sol in shown),
         "a plan from older data": any(sols[0] in late for _, sols in wanted),
         "a plan from data that came before the last plan was due": any(
-            mission.exact(mission.newest_data(start), mission.data)
-            < mission.exact(earlier_sols[0], mission.deadline)
+            mission.arrival(mission.newest_data(start)) < mission.due(earlier_sols[0])
             for (_, earlier_sols), (start, _) in pairs),
         "a late sol's shift that starts as the last one ends": any(
             start == earlier_start + mission.shift for (earlier_start, _), (start, _) in pairs),
@@ -225,22 +290,60 @@ def check_rules(mission, calendar, plans, summary, seen):
         "a late sol 1, planned from sol 0's early data":
             mission.data < mission.deadline and 1 in late and 1 in names,
     }
+    if mission.lines:
+        kinds = {
+            "a plan for a sol with no data": any(
+                mission.window(sols[0])[0] is None for _, sols in wanted),
+            "a late sol's plan after a cancelled deadline": any(
+                mission.due(sols[0] - 1) is None for _, (_, sols) in pairs),
+            "a sol's own data from before a cancelled deadline": any(
+                sols[0] not in late and mission.newest_data(start) < sols[0] - 1
+                for start, sols in wanted),
+            "an uncovered sol with no deadline": any(
+                mission.due(sol) is None for run in runs for sol in run),
+            "a plan that reaches further than --max-plan could": any(
+                sols[-1] >= shown[-1] + mission.max_plan for sols in together),
+        }
     for kind, is_here in kinds.items():
         seen[kind] += is_here
 
 
-def check(mission, seen):
+def run(mission):
+    with open("except.txt", "w") as file:
+        file.writelines(f"{line}\n" for line in mission.lines)
     printed = subprocess.run(
         [os.environ["PROGRAM"], *mission.options()], check=True, capture_output=True, text=True,
     ).stdout
     _, calendar, plans, summary = [block.splitlines() for block in printed.split("\n\n")]
     calendar, plans = [[re.split(r"  +", line.strip()) for line in lines[1:]]
                        for lines in (calendar, plans)]
+    return calendar, plans, summary
+
+
+def check_past_is_kept(mission, plans):
+    """Checks that the first line changes no plan that was due before its first sol or date began."""
+    line = mission.lines[0]
+
+    def due_before(rows):
+        dues = [(mission.due(sols_in(row[0])[0]), row) for row in rows]
+        return [(sols_in(row[0])[0], row[1:]) for due, row in dues
+                if sols_in(row[0])[0] >= mission.first_sol and due is not None and (
+                    mission.wall(math.floor(due)).date() < line.first if line.kind == "off"
+                    else due < mission.exact(line.first, 0))]
+
+    _, plans_without, _ = run(replace(mission, lines=mission.lines[1:]))
+    assert due_before(plans) == due_before(plans_without)
+
+
+def check(mission, seen):
+    calendar, plans, summary = run(mission)
     try:
         check_no_harm(mission, calendar, plans, summary)
         check_rules(mission, calendar, plans, summary, seen)
+        if mission.lines:
+            check_past_is_kept(mission, plans)
     except AssertionError as error:
-        raise AssertionError(f"with {mission.options()}") from error
+        raise AssertionError(f"with {mission.options()} {[*map(str, mission.lines)]}") from error
 
 
 def random_mission(rng):
@@ -274,6 +377,24 @@ def random_mission(rng):
     )
 
 
+def with_random_exceptions(mission, rng):
+    """Times often tie with the usual ones, and ranges reach beyond the sols that are shown."""
+    last_sol, lines = mission.first_sol + mission.sols + 5, []
+    for _ in range(rng.randrange(6)):
+        first = date.fromisoformat(mission.start[:10]) + timedelta(rng.randrange(last_sol))
+        lines.append(Line("off", first, first + timedelta(rng.choice([0, 0, 1, 8]))))
+
+    for kind, sol in ("data", 0), ("deadline", 1), ("max-plan", 1):
+        spacing = rng.choice([3, 10, 40])
+        while (sol := sol + rng.randrange(spacing)) <= last_sol:
+            times = [None] * 5 + [mission.data, mission.deadline, 0, 86399, rng.randrange(86400)]
+            value = rng.randint(1, 15) if kind == "max-plan" else rng.choice(times)
+            lines.append(Line(kind, sol, sol + rng.choice([0, 0, 1, 3, 12]), value))
+            sol = lines[-1].last + 1
+    rng.shuffle(lines)
+    return replace(mission, lines=lines)
+
+
 def main():
     seen, rng = Counter(), random.Random(1)
     check(Mission("2012-08-05T13:49:59Z", "America/Los_Angeles", [Hours(0, 3, 7 * 60, 20 * 60)],
@@ -282,6 +403,8 @@ def main():
                   first_sol=1, sols=400), seen)
     for _ in range(300):
         check(random_mission(rng), seen)
+    for _ in range(300):
+        check(with_random_exceptions(random_mission(rng), rng), seen)
 
     # The missions have to keep reaching each kind of case.
     assert min(seen.values()) >= 10, seen
