@@ -1,4 +1,6 @@
 // Reads the file of exceptions, and makes them to a mission.
+part exception_rules
+
 import time
 import ./clock_face
 import ./mars { Sol, TimeOfSol }
@@ -90,8 +92,14 @@ fn range(first: Int, last: Int) -> Range {
   Range { first, last }
 }
 
+// The mission can't have any exceptions yet.
 pub fn apply(edit mission: Mission, lines: [Line]) {
+  proved require has_just(mission, [])
+  claim if succeeds { has_just(mission, lines) and are_alike(mission, old mission) }
+
   for at, line in lines {
+    invariant has_just(mission, lines[..at]) and are_alike(mission, old mission)
+
     apply_line(edit mission, line) catch mistake { fail BadLine { number: at + 1, mistake } }
   }
 }

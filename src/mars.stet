@@ -64,6 +64,12 @@ pub spec fn Clock.is_set_to(self, start: time.Timestamp, sol_length: SolLength) 
   }
 }
 
+// Mars times come in the same order on Earth.
+pub proof fn keeps_order(clock: Clock, one: MarsTime, other: MarsTime) {
+  about clock.exact(one), clock.exact(other)
+  claim one.is_before(other) == (clock.exact(one) < clock.exact(other))
+}
+
 // An Earth minute, in ticks since 1970.
 pub spec fn exact_minute(minute: Int) -> Int { minute * 60 * 1_000_000_000 * 86_400 }
 

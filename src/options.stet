@@ -5,7 +5,7 @@ import tzdata
 import zone { Zone }
 import ./calendar { Sols, horizon }
 import ./clock_face
-import ./exceptions { Line }
+import ./exceptions { Line, has_just }
 import ./hours { Hours }
 import ./mars { Clock, MarsTime, SolLength, TimeOfSol }
 import ./mission { Mission, PlannedSol, SolCount }
@@ -74,11 +74,15 @@ spec fn Options.describe(self, mission: Mission) -> Bool {
     and mission.staff.periods == @hours.flat_map(written => written.periods)
     and identical(tzdata.load(@zone), some(mission.staff.zone))
     and mission.max_plan_sols.usual == @max_plan
+    and not mission.staff.is_day_off.usual
 }
 
 // `lines` are those of the file of exceptions.
 pub fn Options.request(self, lines: [Line]) -> Request {
-  claim if succeeds { @describe(result.mission) }
+  claim if succeeds {
+    @describe(result.mission) and has_just(result.mission, lines)
+  }
+
   claim if succeeds {
     result.sols.first == @first_sol and result.sols.last - result.sols.first + 1 == @sols
   }

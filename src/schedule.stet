@@ -24,9 +24,21 @@ fn upload_sol(upload: Upload?, through: PlannedSol) -> Int { upload?.sol else th
 // Returns the first minute at which the staff are free, with newer data than the previous plan had.
 // The first plan may use any data. It's none if all that's newer is lost, up to the sol `through`.
 fn ready_after(mission: Mission, previous: Plan?, through: PlannedSol) -> Minute? {
+  claim if result is some(ready) {
+    any data_sol: Sol { is_ready(mission, previous, data_sol, ready) }
+  }
+
+  claim every data_sol in 0..=through {
+    every minute: Int {
+      if is_ready(mission, previous, data_sol, minute) { result is some(ready) and ready <= minute }
+    }
+  }
+
   for data_sol in (previous?.data_sol else -1) + 1..through + 1 {
     arrives = mission.data_arrives(data_sol) else continue
-    return max(arrives, previous?.shift.end else arrives)
+    ready = max(arrives, previous?.shift.end else arrives)
+    prove is_ready(mission, previous, data_sol, ready)
+    return ready
   }
 
   none
@@ -34,9 +46,14 @@ fn ready_after(mission: Mission, previous: Plan?, through: PlannedSol) -> Minute
 
 // Returns the sol of the newest data that has arrived by this minute. Some has to have.
 fn newest_data(mission: Mission, minute: Minute) -> Sol {
+  claim is_newest(mission, result, minute)
+
   now = mission.clock.mars_time(minute)
   var data_sol = now.sol
   while not (mission.arrival(data_sol) is some(arrives) and not now.is_before(arrives)) {
+    invariant data_sol <= now.sol
+    invariant every later in data_sol + 1..=max_sol { not has_arrived(mission, later, minute) }
+
     data_sol -= 1
   }
 
@@ -50,6 +67,12 @@ fn first_due_after(
   from: PlannedSol,
   through: PlannedSol,
 ) -> PlannedSol? {
+  claim if result is some(sol) {
+    from <= sol <= through and meets_deadline(mission, sol, minute)
+  }
+
+  claim every sol in from..(result else through + 1) { not meets_deadline(mission, sol, minute) }
+
   for sol in from..through + 1 {
     if mission.window_closes(sol) is some(closes) and minute <= closes { return sol }
   }
@@ -59,6 +82,10 @@ fn first_due_after(
 
 // Chooses a sol's shift, given the earliest that could follow the previous plan.
 fn choose_shift(mission: Mission, sol: PlannedSol, earliest: Shift) -> Shift {
+  proved require is_in_time(mission, sol, earliest)
+  claim is_in_time(mission, sol, result) and earliest.start <= result.start
+  claim is_chosen(mission, sol, earliest, result)
+
   // If the sol's own data comes in time, it's worth waiting for.
   if mission.window_opens(sol) is some(opens) and opens <= earliest.start { return earliest }
   if mission.on_time_shift(sol) is some(shift) { return shift }
@@ -67,10 +94,14 @@ fn choose_shift(mission: Mission, sol: PlannedSol, earliest: Shift) -> Shift {
   // After a cancelled deadline, the earliest shift's data could be weeks old. So a late sol waits
   // for the newest data that any shift can have.
   closes = mission.window_closes(sol) else panic("a sol that gets a plan has a deadline")
-  data_sol = newest_data(mission, mission.staff.latest_start(earliest.start, closes))
+  latest = mission.staff.latest_start(earliest.start, closes)
+  data_sol = newest_data(mission, latest)
+  proof latest_is_freshest(mission, sol, closes, latest, data_sol)
   arrives = mission.data_arrives(data_sol) else panic("the newest data isn't lost")
-  mission.staff.earliest_shift(max(earliest.start, arrives), closes)
+  shift = mission.staff.earliest_shift(max(earliest.start, arrives), closes)
     else panic("the latest shift has that data")
+  prove is_first_with(mission, data_sol, earliest, shift)
+  shift
 }
 
 // Returns the first upload in `from..=through` that can follow `previous`. That plan went up on the
@@ -86,7 +117,7 @@ fn next_upload(mission: Mission, previous: Plan?, from: Int, through: PlannedSol
   claim every sol in from..upload_sol(result, through) { not mission.has_time_for(sol) }
 
   if from > through { return none }
-  proof own_data_is_new(mission, previous, from)
+  proof own_data_is_new(mission, previous, from, through)
   proof possible_plans_are_searched(mission, previous, from, through)
   opens = try ready_after(mission, previous, through)
   closes = mission.all_due_by(through)
@@ -97,7 +128,9 @@ fn next_upload(mission: Mission, previous: Plan?, from: Int, through: PlannedSol
 
   sol = try first_due_after(mission, earliest.end, from, through)
   shift = choose_shift(mission, sol, earliest)
-  Upload { sol, plan: Plan { shift, data_sol: newest_data(mission, shift.start) } }
+  plan = Plan { shift, data_sol: newest_data(mission, shift.start) }
+  proof chosen_plan_is_best(mission, previous, sol, earliest, plan)
+  Upload { sol, plan }
 }
 
 // Groups sols 1 to `through`, in order.
@@ -119,6 +152,7 @@ pub fn schedule(mission: Mission, through: PlannedSol) -> List<Group> {
 
   var groups = List<Group>(), ungrouped = 1
   var next = next_upload(mission, none, 1, through)
+  proof no_upload_between(mission, 0, upload_sol(next, through))
   spec var previous = 0  // The first sol of the last plan, or 0 before there's one.
   while next is some(upload) {
     invariant 1 <= ungrouped <= upload_sol(next, through) <= through + 1

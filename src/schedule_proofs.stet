@@ -1,13 +1,77 @@
 // Lemmas that link the exact instants of the rules to the whole minutes that the code works in.
 part of schedule
 
-// The previous plan was done by its own deadline, so it's never in the way of a sol that's on time.
-proof fn own_data_is_new(mission: Mission, previous: Plan?, from: PlannedSol) {
-  require if previous is some(plan) { from > 1 and is_workable(mission, from - 1, plan) }
-  claim every sol in from..=max_sol {
-    if previous is some(plan) and mission.data_for(sol) is some(arrives) {
-      plan.data_sol < arrives.sol and exact_minute(plan.shift.end) <= mission.clock.exact(arrives)
+// Whether a shift that starts at this minute could follow the previous plan, with this sol's data.
+spec fn is_ready(mission: Mission, previous: Plan?, data_sol: Sol, minute: Int) -> Bool {
+  has_arrived(mission, data_sol, minute)
+    and if previous is some(plan) { plan.data_sol < data_sol and plan.shift.end <= minute }
+}
+
+// Whether the staff may work this shift, and it meets this sol's deadline.
+spec fn is_in_time(mission: Mission, sol: PlannedSol, shift: Shift) -> Bool {
+  shift.end == shift.start + mission.staff.shift_minutes
+    and mission.staff.may_start(shift.start)
+    and meets_deadline(mission, sol, shift.end)
+}
+
+// Whether this is the first shift, from `earliest` on, that starts once this data has arrived.
+spec fn is_first_with(mission: Mission, data_sol: Sol, earliest: Shift, shift: Shift) -> Bool {
+  has_arrived(mission, data_sol, shift.start) and every start in earliest.start..shift.start {
+    not (mission.staff.may_start(start) and has_arrived(mission, data_sol, start))
+  }
+}
+
+// Whether no plan for this sol could have newer data.
+spec fn is_freshest(mission: Mission, sol: PlannedSol, data_sol: Sol) -> Bool {
+  every plan: Plan {
+    if is_workable(mission, sol, plan) { plan.data_sol <= data_sol }
+  }
+}
+
+spec fn is_chosen(mission: Mission, sol: PlannedSol, earliest: Shift, shift: Shift) -> Bool {
+  if mission.has_time_for(sol) {
+    mission.data_for(sol) is some(own) and is_first_with(mission, own.sol, earliest, shift)
+  } else if follows_cancelled(mission, sol) {
+    any data_sol: Sol {
+      is_freshest(mission, sol, data_sol) and is_first_with(mission, data_sol, earliest, shift)
     }
+  } else {
+    shift == earliest
+  }
+}
+
+// The previous plan was done by its own deadline, so it's never in the way of a sol's own data.
+proof fn own_data_is_new(mission: Mission, previous: Plan?, from: PlannedSol, through: PlannedSol) {
+  require if previous is some(plan) { from > 1 and is_workable(mission, from - 1, plan) }
+  claim every sol in from..=through {
+    if mission.data_for(sol) is some(own) and mission.window_opens(sol) is some(opens) {
+      own.sol <= through and is_ready(mission, previous, own.sol, opens)
+    }
+  }
+}
+
+// No plan can have newer data than the latest shift has.
+proof fn latest_is_freshest(
+  mission: Mission,
+  sol: PlannedSol,
+  closes: Int,
+  latest: Int,
+  data_sol: Sol,
+) {
+  require mission.window_closes(sol) == closes and is_newest(mission, data_sol, latest)
+  require every start in latest + 1..=closes - mission.staff.shift_minutes {
+    not mission.staff.may_start(start)
+  }
+
+  claim is_freshest(mission, sol, data_sol)
+
+  prove every plan: Plan {
+    if is_workable(mission, sol, plan) { plan.data_sol <= data_sol }
+  } by {
+    prove mission.staff.may_start(plan.shift.start)
+    prove plan.shift.end <= closes
+    prove plan.shift.start <= latest
+    prove has_arrived(mission, plan.data_sol, latest)
   }
 }
 
@@ -18,26 +82,51 @@ proof fn possible_plans_are_searched(
   from: PlannedSol,
   through: PlannedSol,
 ) {
-  require if previous is some(plan) { plan.data_sol < max_sol }
   claim every sol in from..=through {
     every plan: Plan {
       if is_possible(mission, previous, sol, plan) {
-        ready_after(mission, previous, through) is some(opens)
-          and opens <= plan.shift.start
-          and mission.window_closes(sol) is some(closes)
-          and plan.shift.start + mission.staff.shift_minutes
-            <= closes
-            <= mission.all_due_by(through)
-          and mission.staff.may_start(plan.shift.start)
+        plan.data_sol <= through
+          and is_ready(mission, previous, plan.data_sol, plan.shift.start)
+          and is_in_time(mission, sol, plan.shift)
+          and plan.shift.end <= mission.all_due_by(through)
       }
     }
   }
+}
+
+// The shift that `choose_shift` picks, with the newest data, makes the best plan.
+proof fn chosen_plan_is_best(
+  mission: Mission,
+  previous: Plan?,
+  sol: PlannedSol,
+  earliest: Shift,
+  plan: Plan,
+) {
+  require any data_sol: Sol { is_ready(mission, previous, data_sol, earliest.start) }
+  require every other: Plan {
+    if is_possible(mission, previous, sol, other) { earliest.start <= other.shift.start }
+  }
+
+  require is_in_time(mission, sol, plan.shift) and earliest.start <= plan.shift.start
+  require is_chosen(mission, sol, earliest, plan.shift)
+  require is_newest(mission, plan.data_sol, plan.shift.start)
+  claim is_best_plan(mission, previous, sol, plan)
+
+  prove is_possible(mission, previous, sol, plan)
+  prove is_fresh(mission, sol, plan)
 }
 
 // A sol has just one best plan, so any that's found is the one that the rules put up.
 proof fn best_plan_goes_up(mission: Mission, sol: PlannedSol, plan: Plan) {
   require is_best_plan(mission, last_plan(mission, sol - 1), sol, plan)
   claim last_upload(mission, sol) == sol and last_plan(mission, sol) == plan
+
+  previous = last_plan(mission, sol - 1)
+  if best_plan(mission, previous, sol) is some(found) {
+    prove is_as_good(mission, sol, plan, found) and is_as_good(mission, sol, found, plan)
+    prove found.shift.start == plan.shift.start
+    prove found.data_sol == plan.data_sol
+  }
 }
 
 // If each sol gets a plan whenever it can, the last upload stays put while no sol can.

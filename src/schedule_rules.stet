@@ -20,10 +20,10 @@ spec fn is_workable(mission: Mission, sol: PlannedSol, plan: Plan) -> Bool {
     and every minute in plan.shift.start..plan.shift.end { mission.staff.may_work(minute) }
 }
 
-// Whether no later data has arrived when the shift starts.
-spec fn names_newest_data(mission: Mission, plan: Plan) -> Bool {
-  every later: Sol {
-    if later > plan.data_sol { not has_arrived(mission, later, plan.shift.start) }
+// Whether this sol's data has arrived by this minute, and no later data has.
+spec fn is_newest(mission: Mission, data_sol: Sol, minute: Int) -> Bool {
+  has_arrived(mission, data_sol, minute) and every later: Sol {
+    if later > data_sol { not has_arrived(mission, later, minute) }
   }
 }
 
@@ -48,10 +48,14 @@ spec fn is_fresh(mission: Mission, sol: PlannedSol, plan: Plan) -> Bool {
   not mission.has_time_for(sol) or plan.data_sol == mission.data_for(sol)?.sol
 }
 
+spec fn follows_cancelled(mission: Mission, sol: PlannedSol) -> Bool {
+  sol > 1 and mission.deadline_time.on(sol - 1) is none
+}
+
 // Whether the plan is as good as the other. It's better to start earlier, but after a cancelled
 // deadline, newer data comes first.
 spec fn is_as_good(mission: Mission, sol: PlannedSol, plan: Plan, other: Plan) -> Bool {
-  if sol > 1 and mission.deadline_time.on(sol - 1) is none and plan.data_sol != other.data_sol {
+  if follows_cancelled(mission, sol) and plan.data_sol != other.data_sol {
     plan.data_sol > other.data_sol
   } else {
     plan.shift.start <= other.shift.start
@@ -61,9 +65,10 @@ spec fn is_as_good(mission: Mission, sol: PlannedSol, plan: Plan, other: Plan) -
 // Whether this is the plan that the rules give this sol: a possible one, with the sol's own data if
 // that comes in time, which is as good as any such plan, and which names its data truly.
 pub spec fn is_best_plan(mission: Mission, previous: Plan?, sol: PlannedSol, plan: Plan) -> Bool {
+  opaque
   is_possible(mission, previous, sol, plan)
     and is_fresh(mission, sol, plan)
-    and names_newest_data(mission, plan)
+    and is_newest(mission, plan.data_sol, plan.shift.start)
     and every other: Plan {
       if is_possible(mission, previous, sol, other) and is_fresh(mission, sol, other) {
         is_as_good(mission, sol, plan, other)
@@ -91,6 +96,14 @@ spec fn best_plan(mission: Mission, previous: Plan?, sol: PlannedSol) -> Plan? {
       }
 
       tried = Plan { shift: Shift { start, end: start + mission.staff.shift_minutes }, data_sol }
+      prove every plan: Plan {
+        if is_best_plan(mission, previous, sol, plan)
+            and plan.shift.start == start
+            and plan.data_sol == data_sol {
+          plan == tried
+        }
+      }
+
       if is_best_plan(mission, previous, sol, tried) { return tried }
     }
   }
