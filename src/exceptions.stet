@@ -4,7 +4,11 @@ part exception_rules
 import time
 import ./clock_face
 import ./mars { Sol, TimeOfSol }
-import ./mission { Mission, SolCount }
+import ./mission { Mission, PlannedSol, SolCount }
+import ./schedule {
+  Plan, agree_through, have_same_plan, is_best_plan, meets_deadline, plan_ignores_the_future,
+}
+import ./staff { DatedMinute }
 import ./varying { Range, Varying }
 
 // A bad line is kept in its place, so that the first mistake of any kind is the one reported.

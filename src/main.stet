@@ -8,6 +8,11 @@ import ./options { Options, Problem }
 
 // With no file, there are no exceptions, just as with an empty one.
 fn contents_of(file: cli.File?) -> List<u8> {
+  claim if succeeds and file is none { result.is_empty() }
+  claim if succeeds and file is some(given) {
+    any io.read(path, _) returned contents { path == given.path() and result == contents }
+  }
+
   if file is some(given) { io.read(given.path()) } else { [] }
 }
 
@@ -15,8 +20,9 @@ fn main() -> u8 {
   // What's printed is the calendar for the options and exceptions that were read, and nothing else.
   claim if result == 0 {
     any cli.read<Options>(_, _, _, _, _) returned read {
-      any contents_of(_) returned contents {
-        read.request(exceptions.read(contents)) returns asked
+      any contents_of(file) returned contents {
+        identical(file, read.exceptions)
+          and read.request(exceptions.read(contents)) returns asked
           and io.printed()
             == read.heading()
               + "\n"

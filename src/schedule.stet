@@ -3,7 +3,7 @@
 // A plan's shift needs newer data than the previous plan had, and follows that plan's shift. The
 // plan goes up at the first deadline that such a shift can meet, and holds the sols until the next
 // plan does. Those that don't fit in it are uncovered.
-part schedule_rules, schedule_proofs
+part schedule_rules, schedule_proofs, schedule_past
 
 import ./mars { MarsTime, Minute, Sol, exact_minute, max_sol }
 import ./mission { Mission, PlannedSol }

@@ -7,7 +7,7 @@ spec fn has_arrived(mission: Mission, data_sol: Sol, minute: Int) -> Bool {
     and mission.clock.exact(MarsTime { sol: data_sol, time }) <= exact_minute(minute)
 }
 
-spec fn meets_deadline(mission: Mission, sol: Sol, minute: Int) -> Bool {
+pub spec fn meets_deadline(mission: Mission, sol: Sol, minute: Int) -> Bool {
   mission.deadline_time.on(sol) is some(time)
     and exact_minute(minute) <= mission.clock.exact(MarsTime { sol, time })
 }

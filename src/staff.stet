@@ -48,9 +48,12 @@ fn Staff.wall_clock(self, minute: DatedMinute) -> Int {
 fn time_of_week(shown: Int) -> TimeOfWeek { (shown + epoch_in_week).floor_mod(minutes_per_week) }
 fn day_number(shown: Int) -> Int { shown.floor_div(minutes_per_day) }
 
+// The number of the day whose date the clock shows.
+pub spec fn Staff.day_at(self, minute: DatedMinute) -> Int { day_number(@wall_clock(minute)) }
+
 pub spec fn Staff.may_work(self, minute: Int) -> Bool {
   first_minute <= minute <= last_minute
-    and not @is_day_off.on(day_number(@wall_clock(minute)))
+    and not @is_day_off.on(@day_at(minute))
     and any period in @periods { period.covers(time_of_week(@wall_clock(minute))) }
 }
 
