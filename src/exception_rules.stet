@@ -118,11 +118,8 @@ pub proof fn past_is_kept(
     }
   } by {
     spec day = one.staff.day_at(minute)
-    prove other.staff.day_at(minute) == day
     prove one.staff.is_day_off.on(day) == other.staff.is_day_off.on(day)
   }
-
-  prove agree_through(one, other, sol)
 
   plan_ignores_the_future(one, other, sol)
 }

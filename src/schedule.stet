@@ -37,7 +37,6 @@ fn ready_after(mission: Mission, previous: Plan?, through: PlannedSol) -> Minute
   for data_sol in (previous?.data_sol else -1) + 1..through + 1 {
     arrives = mission.data_arrives(data_sol) else continue
     ready = max(arrives, previous?.shift.end else arrives)
-    prove is_ready(mission, previous, data_sol, ready)
     return ready
   }
 
@@ -51,9 +50,6 @@ fn newest_data(mission: Mission, minute: Minute) -> Sol {
   now = mission.clock.mars_time(minute)
   var data_sol = now.sol
   while not (mission.arrival(data_sol) is some(arrives) and not now.is_before(arrives)) {
-    invariant data_sol <= now.sol
-    invariant every later in data_sol + 1..=max_sol { not has_arrived(mission, later, minute) }
-
     data_sol -= 1
   }
 
@@ -100,7 +96,6 @@ fn choose_shift(mission: Mission, sol: PlannedSol, earliest: Shift) -> Shift {
   arrives = mission.data_arrives(data_sol) else panic("the newest data isn't lost")
   shift = mission.staff.earliest_shift(max(earliest.start, arrives), closes)
     else panic("the latest shift has that data")
-  prove is_first_with(mission, data_sol, earliest, shift)
   shift
 }
 
@@ -175,6 +170,8 @@ pub fn schedule(mission: Mission, through: PlannedSol) -> List<Group> {
     }
 
     invariant 0 <= previous < ungrouped
+
+    // Until the next upload, the rules' last plan is the one that went up on `previous`.
     invariant every sol in previous..upload_sol(next, through) {
       last_upload(mission, sol) == previous
         and last_plan(mission, sol) == last_plan(mission, previous)

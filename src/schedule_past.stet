@@ -60,12 +60,7 @@ proof fn same_best_plans(
 
   same_window(one, other, through, sol)
   prove every plan: Plan { is_workable(one, sol, plan) == is_workable(other, sol, plan) }
-  prove every plan: Plan {
-    is_possible(one, previous, sol, plan) == is_possible(other, previous, sol, plan)
-  }
 
-  prove every plan: Plan { is_fresh(one, sol, plan) == is_fresh(other, sol, plan) }
-  prove follows_cancelled(one, sol) == follows_cancelled(other, sol)
   prove every plan: Plan {
     if is_workable(one, sol, plan) {
       is_newest(one, plan.data_sol, plan.shift.start)
@@ -83,12 +78,7 @@ proof fn same_window(one: Mission, other: Mission, through: PlannedSol, sol: Pla
     one.is_data_for(sol, data_sol) == other.is_data_for(sol, data_sol)
   }
 
-  prove one.data_for(sol) == other.data_for(sol)
-  prove one.window_opens(sol) == other.window_opens(sol)
-  prove one.window_closes(sol) == other.window_closes(sol)
-
   if one.window_closes(sol) is some(closes) {
-    prove meets_deadline(one, through, closes)
     prove every start: Int {
       if start + one.staff.shift_minutes <= closes {
         one.staff.may_start(start) == other.staff.may_start(start)

@@ -69,9 +69,6 @@ proof fn latest_is_freshest(
     if is_workable(mission, sol, plan) { plan.data_sol <= data_sol }
   } by {
     prove mission.staff.may_start(plan.shift.start)
-    prove plan.shift.end <= closes
-    prove plan.shift.start <= latest
-    prove has_arrived(mission, plan.data_sol, latest)
   }
 }
 
@@ -112,7 +109,6 @@ proof fn chosen_plan_is_best(
   require is_newest(mission, plan.data_sol, plan.shift.start)
   claim is_best_plan(mission, previous, sol, plan)
 
-  prove is_possible(mission, previous, sol, plan)
   prove is_fresh(mission, sol, plan)
 }
 

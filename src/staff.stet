@@ -146,6 +146,7 @@ pub fn Staff.latest_start(self, known: DatedMinute, by: DatedMinute) -> DatedMin
 
   var latest = known, too_late = by - @shift_minutes + 1
   while latest + 1 < too_late {
+    // A shift can start at `latest`, and none can from `too_late` on.
     invariant known <= latest < too_late <= by - @shift_minutes + 1 and @may_start(latest)
     invariant every start in too_late..=by - @shift_minutes { not @may_start(start) }
 
