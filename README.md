@@ -50,16 +50,50 @@ data that morning, and plan sol 9 from Monday's data on Tuesday morning.
 | `--shift` | The length of a shift, in whole minutes, as `7h30m` | `8h` |
 | `--max-plan` | The most sols that one plan can hold | 3 |
 | `--first-sol`, `--sols` | Which sols to show | 1, 37 |
+| `--except` | A file of exceptions, as below | none |
 
 It exits with 0 when it has printed a calendar, even one with uncovered sols, with 2 for a mistake in
-the options, and with 1 if the calendar couldn't be written. A closed pipe ends it quietly with 141.
+the options or the file of exceptions, and with 1 if the calendar couldn't be written. A closed pipe
+ends it quietly with 141.
+
+## Exceptions
+
+`--except FILE` takes days off, changed passes and long plans, a line for each, in any order:
+
+```
+off 2027-11-25
+off 2027-12-24..2027-12-26
+data 3 19:00
+deadline 424-437 none  # solar conjunction
+data 428-433 none
+max-plan 421-423 18
+```
+
+| Line | Meaning |
+|-|-|
+| `off DATE`, `off DATE..DATE` | No minute is permitted while the staff's clock shows one of these dates, so night hours are cut at midnight |
+| `data SOLS TIME` | On these sols, numbered as in "Data from", data arrives at this Mars time instead. With `none`, it's lost |
+| `deadline SOLS TIME` | On these sols, commands are due at this Mars time instead. With `none`, the deadline is cancelled |
+| `max-plan SOLS N` | A plan that begins on one of these sols holds at most N sols, in place of `--max-plan` |
+
+SOLS is `12` or `12-25`, from 1 to 4000000, or from 0 for `data`. Ranges include both ends, and TIME
+and N are written as in the options. Spaces or tabs separate words, `#` begins a comment, blank lines
+are skipped, and lines may end in CRLF. Exceptions outside the shown sols count too, and the heading
+names the file.
+
+Days off may overlap, but no sol may be named by two lines of the same kind. If the file has a bad
+line, no calendar is printed, and the message says which is the first and what's wrong with it.
 
 ## How sols are planned
 
-A sol is **late** if no shift fits between the last data arrival before its deadline and that
-deadline. Shifts are unbroken, start on a whole minute and start as early as they can.
+A sol's data is the last arrival before its deadline, and the sol is **late** if no shift fits between
+the two. If there's no such arrival, or it came before an earlier sol's deadline, the sol has no data.
+It's marked `NONE`, and planned as a late sol is. A cancelled deadline counts as no deadline. Its sol
+is marked `-` and begins no plan, so only rules 3 and 4 apply to it.
 
-1. A sol that isn't late gets a new plan, from that data.
+Shifts are unbroken, start on a whole minute and start as early as they can.
+
+1. A sol whose data comes in time gets a new plan, from that data.
 2. A late sol gets a new plan from older data, even if the last plan has room for it, whenever there's
    a shift that:
    - starts at or after the arrival of data that's newer than the last plan's "Data from";
@@ -67,44 +101,54 @@ deadline. Shifts are unbroken, start on a whole minute and start as early as the
    - ends by this sol's deadline.
 
    The first plan may use any data, from sol 0's on. No two plans are made from the same data.
+   If the previous sol's deadline was cancelled, the plan waits for newer data: of those shifts, it
+   takes the earliest that has the newest "Data from".
 3. Otherwise it's planned together with the sols of the last plan, if that has room.
 4. Otherwise it's **uncovered**.
 
 ## What's proved, and what's tested
 
-The proofs begin with the options once they've been read, and end with the calendar's rows, plans and
-lists, just before they're written as text. For any run that prints a calendar and exits with 0, it's
-proved that:
+The proofs begin with the options and the lines of exceptions once they've been read, and end with the
+calendar's rows, plans and lists, just before they're written as text. For any run that prints a
+calendar and exits with 0, it's proved that:
 
-- What's printed is the heading and the calendar for the options that were read. No option is rounded
-  or left out on the way to the schedule.
+- What's printed is the heading and the calendar for the options and the file that were read. No
+  option or exception is rounded or left out on the way to the schedule, and a sol or a date that no
+  line names is as usual.
 - Each data arrival is the exact instant rounded up to a minute, and each deadline is the exact
-  instant rounded down, however many sols have passed. Earth to Mars is right to a Mars second.
+  instant rounded down, moved or not, however many sols have passed. Earth to Mars is right to a Mars
+  second.
 - A plan's "Data from" is the newest data that has arrived when its shift starts. It's newer than any
   earlier plan's.
 - No shift starts before the exact arrival of that data, or ends after the exact deadline of its plan's
-  first sol. Each has the full length and starts as early as it can, and no two overlap.
+  first sol. Each has the full length and starts as early as the rules allow, and no two overlap.
 - Every minute of a shift falls in the permitted hours, by the weekday and time in the staff's zone,
   and that zone is a whole number of minutes from UTC at the time.
+- No shift touches a day off, by the date in the staff's zone, uses lost data, or is worked for a
+  cancelled deadline.
+- Adding or removing an exception never changes the shift or the data of a plan that was due before
+  its first sol or date began.
 - Each sol that was asked for has one row, and is in exactly one plan or one run of uncovered sols.
   Its row names that plan. "Planned together" is just the plans that hold several sols.
 - A sol has the same plan whichever sols are shown. Plans are shown whole, and none holds more than
-  `--max-plan` sols.
-- A sol is late exactly when no shift fits, and any other sol begins a plan made from its own data.
-- A late sol begins a plan whenever rule 2 allows one. It's uncovered only if that rule doesn't, and
-  the last plan is full or there hasn't been one.
+  `--max-plan` sols, or than a `max-plan` line gives for its first sol.
+- A sol is marked as cancelled, as having no data or as late exactly when the rules above say so. Any
+  other sol begins a plan made from its own data.
+- A sol that's late or has no data begins a plan whenever rule 2 allows one, and after a cancelled
+  deadline that plan has the newest data that it could. A sol is uncovered only if it can't begin a
+  plan, and the last plan is full or there hasn't been one.
 
 Only tested:
 
-- Reading each option's text, such as which minutes `--hours` names.
+- Reading each option's text, such as which minutes `--hours` names, and each line of exceptions.
 - Each zone's offsets from UTC, which come from IANA's database.
 - Writing the heading and the calendar as text, with its dates and the shifts' Mars times.
-- That good options are accepted and mistaken ones refused, the exit codes, and that nothing crashes.
-  The ranges of dates and sols are checked as it runs.
+- That good options and files are accepted and mistaken ones refused, which line is called bad, the
+  exit codes, and that nothing crashes. The ranges of dates and sols are checked as it runs.
 
 The schedule is compared with a model that goes a minute at a time. The built program's output, for 302
-missions, is read back and compared with the rules above, worked with Python's exact fractions and time
-zones. Earth times are read back around each zone's clock changes from 1800 to 2039, to check that none
-could be taken for another.
+missions without exceptions and 300 with them, is read back and compared with the rules above, worked
+with Python's exact fractions and time zones. Earth times are read back around each zone's clock changes
+from 1800 to 2039, to check that none could be taken for another.
 
 Leap seconds aren't counted. The time zones are those that were known when the program was built.

@@ -1,4 +1,4 @@
-// Reads the file of exceptions, and makes them to a mission.
+// Reads the file of exceptions, and applies them to a mission.
 part exception_rules
 
 import time

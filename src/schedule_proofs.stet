@@ -1,4 +1,5 @@
-// Lemmas that link the exact instants of the rules to the whole minutes that the code works in.
+// Lemmas that link the exact instants of the rules to the whole minutes that the code works in, and
+// the terms that only its helpers' claims use.
 part of schedule
 
 // Whether a shift that starts at this minute could follow the previous plan, with this sol's data.
