@@ -36,8 +36,7 @@ fn ready_after(mission: Mission, previous: Plan?, through: PlannedSol) -> Minute
 
   for data_sol in (previous?.data_sol else -1) + 1..through + 1 {
     arrives = mission.data_arrives(data_sol) else continue
-    ready = max(arrives, previous?.shift.end else arrives)
-    return ready
+    return max(arrives, previous?.shift.end else arrives)
   }
 
   none
@@ -56,7 +55,7 @@ fn newest_data(mission: Mission, minute: Minute) -> Sol {
   data_sol
 }
 
-// Returns the first sol in `from..=through` whose deadline isn't cancelled, or before this minute.
+// Returns the first sol in `from..=through` that has a deadline at or after this minute.
 fn first_due_after(
   mission: Mission,
   minute: Minute,
@@ -94,9 +93,8 @@ fn choose_shift(mission: Mission, sol: PlannedSol, earliest: Shift) -> Shift {
   data_sol = newest_data(mission, latest)
   proof latest_is_freshest(mission, sol, closes, latest, data_sol)
   arrives = mission.data_arrives(data_sol) else panic("the newest data isn't lost")
-  shift = mission.staff.earliest_shift(max(earliest.start, arrives), closes)
+  mission.staff.earliest_shift(max(earliest.start, arrives), closes)
     else panic("the latest shift has that data")
-  shift
 }
 
 // Returns the first upload in `from..=through` that can follow `previous`. That plan went up on the
