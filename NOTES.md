@@ -2,7 +2,10 @@
 
 ## Open questions about the spec
 
-None.
+- What should `--round` do when the shift, put off to the next round time, would leave the permitted
+  hours, touch a day off or miss its deadline? Its ticket makes no exception, but rules 3 and 4 forbid
+  that shift, rules 6 and 7 forbid dropping the plan, and rule 10 forbids a shorter or a later shift. So
+  the shift keeps the start that was chosen, which isn't round, and nothing marks it in the calendar.
 
 ## Rules that must always hold
 
@@ -22,6 +25,7 @@ None.
 8. Each plan is made from newer data than the plan before it, even if that leaves a sol uncovered.
 9. An exception never changes the shift or the data of a plan that was due before its first sol or
    date began.
+10. Rounding never shortens a shift, or puts it off past the next round time.
 
 ## Other rules that a user would notice
 
@@ -42,7 +46,10 @@ None.
   on 2014-10-26, it ends with its offset instead: `01:30 UTC+04:00`.
 - A sol has the same plan whichever sols are shown. A plan is shown whole even if it reaches outside
   them, but only the uncovered sols among them are listed.
-- "Data from" names the newest data that has arrived when the shift starts.
+- "Data from" names the newest data that has arrived when the shift starts. So a late sol's shift
+  that's rounded past an arrival uses that data up, which can leave a later sol uncovered.
+- When the clocks change, the next round time is the next that the clock really shows. With
+  `--round 1h`, 01:10 is put off by 80 minutes on the night that Lord Howe goes back from 02:00 to 01:30.
 - "Sol begins" and the Mars times of shifts are rounded down to a minute.
 - Any option but `--hours` is refused if it's given twice, so that a second pass isn't silently
   dropped.
