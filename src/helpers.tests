@@ -21,6 +21,7 @@ pub fn staff_with(written: [Str], shift_hours: Int, zone_name: Str = "UTC") -> S
     is_day_off: Varying(false),
     zone: tzdata.load(zone_name) else panic("no such zone"),
     shift_minutes: shift_hours * 60,
+    round_minutes: 1,
   }
 }
 

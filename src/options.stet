@@ -100,6 +100,7 @@ pub fn Options.request(self, lines: [Line]) -> Request {
     is_day_off: Varying(false),
     zone: tzdata.load(@zone) else fail Problem.unknown_zone,
     shift_minutes: ShiftLength.of(@shift / 1m) else fail Problem.shift_too_long,
+    round_minutes: 1,
   }
 
   var mission = Mission {

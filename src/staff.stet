@@ -15,12 +15,14 @@ pub const last_minute = 253_402_300_799 / 60
 pub type DatedMinute = Minute where first_minute <= it <= last_minute
 
 pub type ShiftLength = Int where 1 <= it <= last_minute - first_minute
+pub type RoundMinutes = Int where 1 <= it <= 60 and 60 % it == 0
 
 pub data Staff {
   periods: List<Period>,
   is_day_off: Varying<Bool>,  // by the day's number, counted from 1 January 1970
   zone: Zone,
   shift_minutes: ShiftLength,
+  round_minutes: RoundMinutes,  // with 1, every time is round
 }
 
 // The minute `end` is the first one after the shift.
@@ -159,4 +161,31 @@ pub fn Staff.latest_start(self, known: DatedMinute, by: DatedMinute) -> DatedMin
   }
 
   latest
+}
+
+// Whether the minutes past the hour, on the staff's clock, are a multiple of `round_minutes`.
+pub spec fn Staff.is_round(self, minute: DatedMinute) -> Bool {
+  spec local_seconds = minute * 60 + @zone.offset_at(moment(minute)).seconds
+  claim if first_minute * 60 <= local_seconds <= last_minute * 60 {
+    result == (@zone.to_local(moment(minute)).time.minute % @round_minutes == 0)
+  }
+
+  @wall_clock(minute).floor_mod(60) % @round_minutes == 0
+}
+
+// Returns the first round time in `from..limit`.
+pub fn Staff.next_round_time(self, from: DatedMinute, limit: DatedMinute) -> DatedMinute? {
+  claim if result is some(round) { from <= round < limit and @is_round(round) }
+  claim every minute in from..(result else limit) { not @is_round(minute) }
+
+  var now = from
+  while now < limit {
+    wait = (-@wall_clock(now)).floor_mod(@round_minutes)
+    if wait == 0 { return now }
+
+    // The clocks may change by part of an hour, which moves the round times.
+    now = @next_clock_change(now, min(now + wait, limit))
+  }
+
+  none
 }

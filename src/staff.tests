@@ -81,3 +81,33 @@ test "the latest shift ends with the hours or at the deadline, however long the 
   expect team.latest_start(known, utc("2027-01-05 16:01")) == utc("2027-01-05 08:01")
   expect team.latest_start(known, utc("8000-01-01 00:00")) == utc("2027-01-08 12:00")
 }
+
+// Returns the minutes from a time in UTC to the next round one.
+fn wait_from(from: Str, round_minutes: RoundMinutes, zone_name: Str = "UTC") -> Int? {
+  team = Staff { ..staff_with([], 8, zone_name), round_minutes }
+  team.next_round_time(utc(from), last_minute).map(round => round - utc(from))
+}
+
+test "a time that isn't round waits for the next that is" {
+  expect wait_from("2027-01-04 10:26", 30) == 4
+  expect wait_from("2027-01-04 11:05", 30) == 25
+  expect wait_from("2027-01-04 07:00", 30) == 0
+  expect wait_from("2027-01-04 10:26", 1) == 0
+  expect wait_from("1969-12-30 23:46", 15) == 14
+  expect wait_from("9999-12-31 23:46", 15) is none
+}
+
+test "round times are on the staff's clock" {
+  expect wait_from("2027-01-04 10:00", 60, "Asia/Kolkata") == 30
+  expect wait_from("2027-01-04 10:00", 20, "Asia/Kathmandu") == 15
+}
+
+test "the next round time is one that the clocks really show, when they change by half an hour" {
+  // From 01:40, they go forward at 02:00 to 02:30.
+  expect wait_from("2027-10-02 15:10", 60, "Australia/Lord_Howe") == 50
+  expect wait_from("2027-10-02 15:10", 30, "Australia/Lord_Howe") == 20
+  expect wait_from("2027-10-02 15:11", 20, "Australia/Lord_Howe") == 29
+
+  // From 01:10, they go back at 02:00 to 01:30.
+  expect wait_from("2027-04-03 14:10", 60, "Australia/Lord_Howe") == 80
+}
