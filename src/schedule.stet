@@ -97,6 +97,16 @@ fn choose_shift(mission: Mission, sol: PlannedSol, earliest: Shift) -> Shift {
     else panic("the latest shift has that data")
 }
 
+// Puts a chosen shift off to the next round time. It stays as it is if it would then leave the
+// permitted hours or miss the sol's deadline.
+fn round_shift(mission: Mission, sol: PlannedSol, chosen: Shift) -> Shift {
+  if mission.staff.round_minutes == 1 { return chosen }
+  length = mission.staff.shift_minutes
+  closes = mission.window_closes(sol) else panic("a sol that gets a plan has a deadline")
+  start = mission.staff.next_round_time(chosen.start, closes - length + 1) else return chosen
+  mission.staff.earliest_shift(start, start + length) else chosen
+}
+
 // Returns the first upload in `from..=through` that can follow `previous`. That plan went up on the
 // sol before `from`, and is none if that's sol 0.
 fn next_upload(mission: Mission, previous: Plan?, from: Int, through: PlannedSol) -> Upload? {
@@ -120,7 +130,8 @@ fn next_upload(mission: Mission, previous: Plan?, from: Int, through: PlannedSol
   earliest = try mission.staff.earliest_shift(opens, closes)
 
   sol = try first_due_after(mission, earliest.end, from, through)
-  shift = choose_shift(mission, sol, earliest)
+  chosen = choose_shift(mission, sol, earliest)
+  shift = round_shift(mission, sol, chosen)
   plan = Plan { shift, data_sol: newest_data(mission, shift.start) }
   proof chosen_plan_is_best(mission, previous, sol, earliest, plan)
   Upload { sol, plan }

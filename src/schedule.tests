@@ -5,7 +5,7 @@ import ./exceptions { Line }
 import ./helpers { excepting, instant, round_mission, staff_with, utc }
 import ./hours { Period }
 import ./mars { Clock, EarthSeconds, TimeOfSol }
-import ./staff { Staff }
+import ./staff { RoundMinutes, Staff }
 import ./varying { Range, Varying }
 
 // Writes the groups as "1 2-3 (4-5)", with uncovered sols in parentheses.
@@ -83,6 +83,37 @@ test "after a cancelled deadline, a sol that's late or has no data waits for the
   expect schedule(no_data, 14).last()?.plan == Plan { shift, data_sol: 12 }
 }
 
+// Returns when sol 1's shift starts with `--round 30m`.
+fn rounded_start(take mission: Mission) -> Minute? {
+  mission.staff.round_minutes = 30
+  schedule(mission, 1)[0].plan?.shift.start
+}
+
+test "a shift is put off to a round time, unless it would leave the permitted hours" {
+  expect rounded_start(office("06:00-14:30")) == utc("2027-01-04 06:30")
+  expect rounded_start(office("06:00-14:29")) == utc("2027-01-04 06:10")
+}
+
+test "a shift isn't put off to a later round time, though it would fit there" {
+  split = round_mission(6, 0, staff_with(["06:00-14:29", "15:00-24:00"], 8))
+  expect rounded_start(split) == utc("2027-01-04 06:10")
+}
+
+test "a shift isn't put off past its deadline" {
+  var mission = office("00:00-24:00")
+  mission.staff.shift_minutes = utc("2027-01-05 00:40") - utc("2027-01-04 06:30")
+  expect rounded_start(mission) == utc("2027-01-04 06:30")
+  mission.staff.shift_minutes += 1
+  expect rounded_start(mission) == utc("2027-01-04 06:10")
+}
+
+test "a shift isn't put off into a day off" {
+  var mission = office("00:00-24:00")
+  mission.staff.shift_minutes = utc("2027-01-05 00:01") - utc("2027-01-04 06:30")
+  expect rounded_start(mission) == utc("2027-01-04 06:30")
+  expect rounded_start(excepting(mission, "off 2027-01-05")) == utc("2027-01-04 06:10")
+}
+
 // A small world for the model.
 type Day = Int where 0 <= it < 7
 type MinuteOfDay = Int where 0 <= it < 24 * 60
@@ -121,6 +152,7 @@ data World {
   deadline_time: TimeOfSol,
   openings: Openings,
   shift_minutes: ShiftMinutes,
+  round_minutes: RoundMinutes = 1,
   max_plan_sols: PlanSize,
 }
 
@@ -148,7 +180,12 @@ fn World.mission(self, lines: [Line]) -> Mission {
     clock: Clock(time.Timestamp.of(@start()), EarthSeconds.units(@length_ms() * 1_000_000)),
     data_time: Varying<TimeOfSol?>(@data_time),
     deadline_time: Varying<TimeOfSol?>(@deadline_time),
-    staff: Staff { ..staff_with([], 1, @place.zone_name), periods, shift_minutes: @shift_minutes },
+    staff: Staff {
+      ..staff_with([], 1, @place.zone_name),
+      periods,
+      shift_minutes: @shift_minutes,
+      round_minutes: @round_minutes,
+    },
     max_plan_sols: Varying(@max_plan_sols),
   }
 
@@ -189,10 +226,11 @@ fn World.model(self, lines: [Line], sols: Int) -> List<(Int, Plan)?> {
   start = @start().ms() * 86_400
   (sol_length, minute_length) = (@length_ms() * 86_400, 60_000 * 86_400)
 
-  var shifts = List<Shift>(), worked = 0
+  var shifts = List<Shift>(), round_times = List<Int>(), worked = 0
   for minute in start / minute_length..(start + (sols + 1) * sol_length) / minute_length {
     local = wall.to_local(Moment.from_seconds(minute * 60))
     (day, of_day) = (local.date.weekday() - 1, local.time.hour * 60 + local.time.minute)
+    if local.time.minute % @round_minutes == 0 { round_times.push(minute) }
     is_off = lines.any(line => line is :off(days) and is_in(days, local.date.day_number()))
     is_open = @openings.any(opening => opening.is_open(day, of_day))
     worked = if is_open and not is_off { worked + 1 } else { 0 }
@@ -239,7 +277,9 @@ fn World.model(self, lines: [Line], sols: Int) -> List<(Int, Plan)?> {
       allowed.retain(plan => plan.data_sol == newest)
     }
 
-    if (chosen else allowed.first()) is some(plan) {
+    if (chosen else allowed.first()) is some(unrounded) {
+      round = round_times.first_where(minute => minute >= unrounded.shift.start)
+      plan = in_time.first_where(later => later.shift.start == round) else unrounded
       current = (sol, plan)
       last_data = plan.data_sol
       last_shift_ends = plan.shift.end * minute_length
@@ -398,4 +438,18 @@ test "it matches with exceptions of every kind" (seed: u64) {
   var rng = random.new(seed)
   world = some_world(edit rng)
   expect_model(world, 1 + rng.below(16), some_exceptions(edit rng, world))
+}
+
+test "it matches when starts are rounded, and shifts often have under an hour to spare" (
+  seed: u64,
+) {
+  set_time_limit(120s)
+  var rng = random.new(seed)
+  var world = some_world(edit rng)
+  world.round_minutes = [2, 3, 4, 5, 6, 10, 12, 15, 20, 30, 60][rng.below(11)]
+  world.openings[0].opens += rng.below(60)
+  if rng.below(3) == 0 { world.shift_minutes = world.openings[0].minutes }
+  world.shift_minutes -= rng.below(60)
+  lines: List<Line> = if rng.below(2) == 0 { some_exceptions(edit rng, world) } else { [] }
+  expect_model(world, 16, lines)
 }
