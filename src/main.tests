@@ -332,7 +332,7 @@ test "mistaken options are refused" with scenarios {
 test "--help says of each option that it's required, or else what its default is" with scenarios {
   with_tool(() => {
     listed = run_command("--help").stdout.lines().filter(line => line.starts_with("  --"))
-    expect listed.size == 11
+    expect listed.size == 12
     for line in listed {
       is_required = usual.any(((name, _)) => line.starts_with("  --{name} "))
       expect line.contains(if is_required { "(required)" } else { "by default)" })
@@ -348,6 +348,7 @@ test "any option but --hours is refused if it's given twice" with scenarios {
     ("deadline", "09:30"),
     ("zone", "UTC"),
     ("shift", "8h"),
+    ("round", "30m"),
     ("max-plan", "3"),
     ("first-sol", "1"),
     ("sols", "1"),
@@ -399,7 +400,7 @@ test "extreme options give a calendar or a refusal, and never a crash" with scen
   length = each("86400", "9223372036.854775807")
   start = each("0000-01-02T00:00:00Z", "1969-12-31T23:59:59.999999999Z", "9999-12-20T00:00:00Z")
   times = each("--data 0:00 --deadline 0:00:01", "--data 23:59:59 --deadline 23:59:59")
-  shift = each("1m", "3d", "9000y")
+  shift = "{each("1m", "3d", "9000y")}{each("", " --round 1h")}"
   with_tool(() => {
     result = solshift(
       "--sol-length {length} --start {start} {times} --shift {shift} --hours 0:00-24:00 --sols 2"
@@ -676,5 +677,214 @@ test "a late sol after a conjunction waits for the newest data that it can use" 
       Uncovered: 1, 6
 
       """
+  })
+}
+
+test "starts are rounded up, and the heading says so" with scenarios {
+  with_tool(() => {
+    options = "--hours 'mon-fri 07:00-20:00' --zone America/Los_Angeles"
+    expect solshift("{options} --max-plan 2 --first-sol 4 --sols 6 --round 30m") == CommandResult {
+      stdout: """
+        Sol 0 begins at 2027-01-04T00:00:00Z, and a sol lasts 88775.244147 seconds.
+        On Mars, data arrives at 16:00, for commands that are due at the next 09:30.
+        On Earth (America/Los_Angeles), a shift takes 8h00m within mon-fri 07:00-20:00.
+        A plan holds at most 2 sols.
+        Starts are rounded up to 30 minutes.
+
+        Sol  Sol begins                Data for it arrives       Commands due              Data  Plan
+          4  Thu 2027-01-07 18:38 PST  Thu 2027-01-07 10:26 PST  Fri 2027-01-08 04:24 PST  ok    4
+          5  Fri 2027-01-08 19:17 PST  Fri 2027-01-08 11:05 PST  Sat 2027-01-09 05:03 PST  ok    5-6
+          6  Sat 2027-01-09 19:57 PST  Sat 2027-01-09 11:45 PST  Sun 2027-01-10 05:43 PST  LATE  5-6
+          7  Sun 2027-01-10 20:37 PST  Sun 2027-01-10 12:24 PST  Mon 2027-01-11 06:22 PST  LATE  UNCOVERED
+          8  Mon 2027-01-11 21:16 PST  Mon 2027-01-11 13:04 PST  Tue 2027-01-12 07:02 PST  LATE  8
+          9  Tue 2027-01-12 21:56 PST  Tue 2027-01-12 13:44 PST  Wed 2027-01-13 07:41 PST  LATE  9
+
+        Plan  Data from  Shift starts              Shift ends                On Mars
+        4     sol 3      Thu 2027-01-07 10:30 PST  Thu 2027-01-07 18:30 PST  sol 3 16:04 to sol 3 23:51
+        5-6   sol 4      Fri 2027-01-08 11:30 PST  Fri 2027-01-08 19:30 PST  sol 4 16:24 to sol 5 00:11
+        8     sol 6      Mon 2027-01-11 07:00 PST  Mon 2027-01-11 15:00 PST  sol 7 10:06 to sol 7 17:53
+        9     sol 7      Tue 2027-01-12 07:00 PST  Tue 2027-01-12 15:00 PST  sol 8 09:27 to sol 8 17:14
+
+        Planned together: 5-6
+        Uncovered: 7
+
+        """,
+    }
+  })
+}
+
+test "starts are rounded by the staff's clock" with scenarios {
+  with_tool(() => {
+    options = "--hours 00:00-24:00 --zone Asia/Kolkata"
+    expect solshift("{options} --sols 4 --round 1h") == CommandResult {
+      stdout: """
+        Sol 0 begins at 2027-01-04T00:00:00Z, and a sol lasts 88775.244147 seconds.
+        On Mars, data arrives at 16:00, for commands that are due at the next 09:30.
+        On Earth (Asia/Kolkata), a shift takes 8h00m within 00:00-24:00.
+        A plan holds at most 3 sols.
+        Starts are rounded up to 60 minutes.
+
+        Sol  Sol begins                Data for it arrives       Commands due              Data  Plan
+          1  Tue 2027-01-05 06:09 IST  Mon 2027-01-04 21:57 IST  Tue 2027-01-05 15:55 IST  ok    1
+          2  Wed 2027-01-06 06:49 IST  Tue 2027-01-05 22:36 IST  Wed 2027-01-06 16:34 IST  ok    2
+          3  Thu 2027-01-07 07:28 IST  Wed 2027-01-06 23:16 IST  Thu 2027-01-07 17:14 IST  ok    3
+          4  Fri 2027-01-08 08:08 IST  Thu 2027-01-07 23:56 IST  Fri 2027-01-08 17:54 IST  ok    4
+
+        Plan  Data from  Shift starts              Shift ends                On Mars
+        1     sol 0      Mon 2027-01-04 22:00 IST  Tue 2027-01-05 06:00 IST  sol 0 16:03 to sol 0 23:50
+        2     sol 1      Tue 2027-01-05 23:00 IST  Wed 2027-01-06 07:00 IST  sol 1 16:23 to sol 2 00:10
+        3     sol 2      Thu 2027-01-07 00:00 IST  Thu 2027-01-07 08:00 IST  sol 2 16:43 to sol 3 00:30
+        4     sol 3      Fri 2027-01-08 00:00 IST  Fri 2027-01-08 08:00 IST  sol 3 16:04 to sol 3 23:51
+
+        Planned together: none
+        Uncovered: none
+
+        """,
+    }
+  })
+}
+
+test "a shift that's rounded past an arrival has its data" with scenarios {
+  with_tool(() => {
+    options =
+      "--sol-length 86400 --data 12:00 --deadline 13:00 --hours 'mon 06:05-22:00' --shift 370m"
+    expect solshift("{options} --max-plan 1 --first-sol 7 --sols 3 --round 15m") == CommandResult {
+      stdout: """
+        Sol 0 begins at 2027-01-04T00:00:00Z, and a sol lasts 86400 seconds.
+        On Mars, data arrives at 12:00, for commands that are due at the next 13:00.
+        On Earth (UTC), a shift takes 6h10m within mon 06:05-22:00.
+        A plan holds at most 1 sol.
+        Starts are rounded up to 15 minutes.
+
+        Sol  Sol begins                Data for it arrives       Commands due              Data  Plan
+          7  Mon 2027-01-11 00:00 UTC  Mon 2027-01-11 12:00 UTC  Mon 2027-01-11 13:00 UTC  LATE  7
+          8  Tue 2027-01-12 00:00 UTC  Tue 2027-01-12 12:00 UTC  Tue 2027-01-12 13:00 UTC  LATE  8
+          9  Wed 2027-01-13 00:00 UTC  Wed 2027-01-13 12:00 UTC  Wed 2027-01-13 13:00 UTC  LATE  UNCOVERED
+
+        Plan  Data from  Shift starts              Shift ends                On Mars
+        7     sol 6      Mon 2027-01-11 06:15 UTC  Mon 2027-01-11 12:25 UTC  sol 7 06:15 to sol 7 12:25
+        8     sol 7      Mon 2027-01-11 12:30 UTC  Mon 2027-01-11 18:40 UTC  sol 7 12:30 to sol 7 18:40
+
+        Planned together: none
+        Uncovered: 9
+
+        """,
+    }
+  })
+}
+
+test "each plan follows from the last rounded shift" with scenarios {
+  with_tool(() => {
+    options = "--sol-length 86400 --data 12:25 --deadline 13:00 --hours 00:00-24:00 --shift 1790m"
+    expect solshift("{options} --max-plan 1 --sols 7 --round 30m") == CommandResult {
+      stdout: """
+        Sol 0 begins at 2027-01-04T00:00:00Z, and a sol lasts 86400 seconds.
+        On Mars, data arrives at 12:25, for commands that are due at the next 13:00.
+        On Earth (UTC), a shift takes 29h50m within 00:00-24:00.
+        A plan holds at most 1 sol.
+        Starts are rounded up to 30 minutes.
+
+        Sol  Sol begins                Data for it arrives       Commands due              Data  Plan
+          1  Tue 2027-01-05 00:00 UTC  Tue 2027-01-05 12:25 UTC  Tue 2027-01-05 13:00 UTC  LATE  UNCOVERED
+          2  Wed 2027-01-06 00:00 UTC  Wed 2027-01-06 12:25 UTC  Wed 2027-01-06 13:00 UTC  LATE  2
+          3  Thu 2027-01-07 00:00 UTC  Thu 2027-01-07 12:25 UTC  Thu 2027-01-07 13:00 UTC  LATE  3
+          4  Fri 2027-01-08 00:00 UTC  Fri 2027-01-08 12:25 UTC  Fri 2027-01-08 13:00 UTC  LATE  4
+          5  Sat 2027-01-09 00:00 UTC  Sat 2027-01-09 12:25 UTC  Sat 2027-01-09 13:00 UTC  LATE  5
+          6  Sun 2027-01-10 00:00 UTC  Sun 2027-01-10 12:25 UTC  Sun 2027-01-10 13:00 UTC  LATE  UNCOVERED
+          7  Mon 2027-01-11 00:00 UTC  Mon 2027-01-11 12:25 UTC  Mon 2027-01-11 13:00 UTC  LATE  7
+
+        Plan  Data from  Shift starts              Shift ends                On Mars
+        2     sol 0      Mon 2027-01-04 12:30 UTC  Tue 2027-01-05 18:20 UTC  sol 0 12:30 to sol 1 18:20
+        3     sol 1      Tue 2027-01-05 18:30 UTC  Thu 2027-01-07 00:20 UTC  sol 1 18:30 to sol 3 00:20
+        4     sol 2      Thu 2027-01-07 00:30 UTC  Fri 2027-01-08 06:20 UTC  sol 3 00:30 to sol 4 06:20
+        5     sol 3      Fri 2027-01-08 06:30 UTC  Sat 2027-01-09 12:20 UTC  sol 4 06:30 to sol 5 12:20
+        7     sol 5      Sat 2027-01-09 12:30 UTC  Sun 2027-01-10 18:20 UTC  sol 5 12:30 to sol 6 18:20
+
+        Planned together: none
+        Uncovered: 1, 6
+
+        """,
+    }
+  })
+}
+
+test "the heading has the rounding before the exceptions" with scenarios {
+  with_tool(() => {
+    write_file("except.txt", "off 2027-01-05\ndata 3 16:40\n")
+    options = "--hours 'mon-fri 07:00-20:00' --zone America/Los_Angeles"
+    expect solshift("{options} --sols 5 --round 15m --except except.txt") == CommandResult {
+      stdout: """
+        Sol 0 begins at 2027-01-04T00:00:00Z, and a sol lasts 88775.244147 seconds.
+        On Mars, data arrives at 16:00, for commands that are due at the next 09:30.
+        On Earth (America/Los_Angeles), a shift takes 8h00m within mon-fri 07:00-20:00.
+        A plan holds at most 3 sols.
+        Starts are rounded up to 15 minutes.
+        Exceptions come from except.txt.
+
+        Sol  Sol begins                Data for it arrives       Commands due              Data  Plan
+          1  Mon 2027-01-04 16:39 PST  Mon 2027-01-04 08:27 PST  Tue 2027-01-05 02:25 PST  ok    1-2
+          2  Tue 2027-01-05 17:19 PST  Tue 2027-01-05 09:06 PST  Wed 2027-01-06 03:04 PST  LATE  1-2
+          3  Wed 2027-01-06 17:58 PST  Wed 2027-01-06 09:46 PST  Thu 2027-01-07 03:44 PST  ok    3
+          4  Thu 2027-01-07 18:38 PST  Thu 2027-01-07 11:07 PST  Fri 2027-01-08 04:24 PST  ok    4
+          5  Fri 2027-01-08 19:17 PST  Fri 2027-01-08 11:05 PST  Sat 2027-01-09 05:03 PST  ok    5-7
+
+        Plan  Data from  Shift starts              Shift ends                On Mars
+        1-2   sol 0      Mon 2027-01-04 08:30 PST  Mon 2027-01-04 16:30 PST  sol 0 16:03 to sol 0 23:50
+        3     sol 2      Wed 2027-01-06 10:00 PST  Wed 2027-01-06 18:00 PST  sol 2 16:14 to sol 3 00:01
+        4     sol 3      Thu 2027-01-07 11:15 PST  Thu 2027-01-07 19:15 PST  sol 3 16:48 to sol 4 00:35
+        5-7   sol 4      Fri 2027-01-08 11:15 PST  Fri 2027-01-08 19:15 PST  sol 4 16:09 to sol 4 23:57
+
+        Planned together: 1-2, 5-7
+        Uncovered: none
+
+        """,
+    }
+  })
+}
+
+test "rounding to a minute only adds to the heading" with scenarios {
+  with_tool(() => {
+    options = "--hours 'mon-fri 07:00-20:00' --zone America/Los_Angeles"
+    expect solshift("{options} --first-sol 4 --sols 2 --round 1m") == CommandResult {
+      stdout: """
+        Sol 0 begins at 2027-01-04T00:00:00Z, and a sol lasts 88775.244147 seconds.
+        On Mars, data arrives at 16:00, for commands that are due at the next 09:30.
+        On Earth (America/Los_Angeles), a shift takes 8h00m within mon-fri 07:00-20:00.
+        A plan holds at most 3 sols.
+        Starts are rounded up to 1 minute.
+
+        Sol  Sol begins                Data for it arrives       Commands due              Data  Plan
+          4  Thu 2027-01-07 18:38 PST  Thu 2027-01-07 10:26 PST  Fri 2027-01-08 04:24 PST  ok    4
+          5  Fri 2027-01-08 19:17 PST  Fri 2027-01-08 11:05 PST  Sat 2027-01-09 05:03 PST  ok    5-7
+
+        Plan  Data from  Shift starts              Shift ends                On Mars
+        4     sol 3      Thu 2027-01-07 10:26 PST  Thu 2027-01-07 18:26 PST  sol 3 16:00 to sol 3 23:47
+        5-7   sol 4      Fri 2027-01-08 11:05 PST  Fri 2027-01-08 19:05 PST  sol 4 16:00 to sol 4 23:47
+
+        Planned together: 5-7
+        Uncovered: none
+
+        """,
+    }
+  })
+}
+
+test "--round takes just the whole minutes that divide an hour" with scenarios {
+  with_tool(() => {
+    for minutes in [2, 3, 4, 5, 6, 10, 12, 15, 20, 30, 60] {
+      expect solshift("--sols 1 --round {minutes * 60}s").stdout.lines()[4]
+        == "Starts are rounded up to {minutes} minutes."
+    }
+
+    for round in ["45m", "90s", "0m", "30s", "7m", "1m1ms", "2h", "20000y"] {
+      expect solshift("--hours 'mon-fri 07:00-20:00' --round {round}") == refused(
+        "--round: has to be a whole number of minutes that divides an hour, such as 15m, 30m or 1h"
+      )
+    }
+
+    for round in ["30", "-30m", "half", "''"] {
+      expect solshift("--round {round}")
+        == refused("--round has to be a length of time, such as 250ms, 30s or 1h30m")
+    }
   })
 }

@@ -21,6 +21,7 @@ pub data Options {
   hours: SomeHours,           // permitted Earth hours, such as "mon-fri 08:00-20:00" (required)
   zone: Text = "UTC",         // the staff's time zone, such as America/Los_Angeles
   shift: ShiftOption = 8h,    // how long it takes to make a plan
+  round: RoundOption?,        // round shifts' starts up to this, such as 30m (none by default)
   max_plan: SolCount = 3,     // the most sols that one plan can hold
   first_sol: PlannedSol = 1,  // the first sol to show
   sols: SolCount = 37,        // how many sols to show
@@ -34,6 +35,7 @@ pub Options is cli.Cli {
   deadline as "--deadline HH:MM",
   hours as "--hours HOURS",
   zone as "--zone NAME",
+  round as "--round TIME",
   exceptions as "--except FILE"
 }
 
@@ -41,6 +43,10 @@ type SomeHours = List<Hours> where it.size > 0, "has to be given at least once"
 
 type ShiftOption = Duration
   where it >= 1m and it.micros() % 60_000_000 == 0, "has to be a whole number of minutes, from 1m"
+
+type RoundOption = Duration
+  where it >= 1m and it.micros() % 60_000_000 == 0 and 60 % (it / 1m) == 0,
+    "has to be a whole number of minutes that divides an hour, such as 15m, 30m or 1h"
 
 pub data TimeOption { seconds: TimeOfSol }
 
@@ -71,6 +77,7 @@ spec fn Options.describe(self, mission: Mission) -> Bool {
     and mission.data_time.usual == @data_time.seconds
     and mission.deadline_time.usual == @deadline.seconds
     and mission.staff.shift_minutes * 60_000_000 == @shift.micros()
+    and mission.staff.round_minutes * 60_000_000 == (@round else 1m).micros()
     and mission.staff.periods == @hours.flat_map(written => written.periods)
     and identical(tzdata.load(@zone), some(mission.staff.zone))
     and mission.max_plan_sols.usual == @max_plan
@@ -100,7 +107,7 @@ pub fn Options.request(self, lines: [Line]) -> Request {
     is_day_off: Varying(false),
     zone: tzdata.load(@zone) else fail Problem.unknown_zone,
     shift_minutes: ShiftLength.of(@shift / 1m) else fail Problem.shift_too_long,
-    round_minutes: 1,
+    round_minutes: (@round else 1m) / 1m,
   }
 
   var mission = Mission {
@@ -157,12 +164,14 @@ pub fn Options.heading(self) -> Text {
   sol_length = @sol_length.text().without_trailing_zeros()
   shift = "{@shift / 1h}h{(@shift / 1m % 60).zero_pad(2)}m"
   hours = @hours.map(written => "{written}").join(" and ")
+  step = @round.map(round => (round / 1m).with_noun("minute", "minutes"))
+  rounding = if step is some(minutes) { "Starts are rounded up to {minutes}.\n" } else { "" }
   source = if @exceptions is some(file) { "Exceptions come from {file.text()}.\n" } else { "" }
   """
     Sol 0 begins at {@start}, and a sol lasts {sol_length} seconds.
     On Mars, data arrives at {@data_time}, for commands that are due at the next {@deadline}.
     On Earth ({@zone}), a shift takes {shift} within {hours}.
     A plan holds at most {@max_plan.with_noun("sol", "sols")}.
-    {source}
+    {rounding}{source}
     """
 }
