@@ -3,6 +3,7 @@
 
 The missions are in the past, so Python's zones needn't be as new as the program's.
 """
+import itertools
 import math
 import os
 import random
@@ -89,6 +90,7 @@ class Mission:
     shift: int = 7 * 60
     max_plan: int = 3
     lines: list = field(default_factory=list)
+    round_to: object = None
 
     def __post_init__(self):
         whole, _, fraction = self.start.removesuffix("Z").partition(".")
@@ -103,7 +105,8 @@ class Mission:
             "--shift", f"{self.shift // 60}h{self.shift % 60}m", "--max-plan", str(self.max_plan),
             "--first-sol", str(self.first_sol), "--sols", str(self.sols),
         ] + [word for hours in self.hours for word in ("--hours", str(hours))] + (
-            ["--except", "except.txt"] if self.lines else [])
+            ["--except", "except.txt"] if self.lines else []) + (
+            ["--round", f"{self.round_to}m"] if self.round_to else [])
 
     def exact(self, sol, mars_seconds):
         return self.landing + (sol + Fraction(mars_seconds, 86400)) * self.sol_minutes
@@ -154,6 +157,10 @@ class Mission:
         now = self.wall(minute)
         return not self.is_off(now.date()) and any(
             hours.permit(now.weekday(), now.hour * 60 + now.minute) for hours in self.hours)
+
+    def next_round_time(self, minute):
+        return next(later for later in itertools.count(minute)
+                    if self.wall(later).minute % self.round_to == 0)
 
     def earth(self, minute):
         return self.wall(minute).strftime("%a %Y-%m-%d %H:%M %Z")
@@ -206,6 +213,10 @@ def plan_by_the_rules(mission):
             starts = [start for start in starts if start is not None]
             if starts:
                 start = starts[0] if sol > 1 and mission.due(sol - 1) is None else starts[-1]
+        if start is not None and mission.round_to:
+            later = mission.next_round_time(start)
+            if find(later, closes) == later:
+                start = later
         if start is not None:
             plans.append((start, [sol]))
             last_data = mission.newest_data(start)
@@ -304,6 +315,15 @@ def check_rules(mission, calendar, plans, summary, seen):
             "a plan that reaches further than --max-plan could": any(
                 sols[-1] >= shown[-1] + mission.max_plan for sols in together),
         }
+    if mission.round_to:
+        # For each start that isn't round, whether the next round time would miss the deadline.
+        would_miss = [later + mission.shift > mission.due(sols[0]) for start, sols in wanted
+                      if (later := mission.next_round_time(start)) != start]
+        kinds = {
+            "a round start": len(would_miss) < len(wanted),
+            "a start that's kept for its deadline": any(would_miss),
+            "a start that's kept for the permitted hours": not all(would_miss),
+        }
     for kind, is_here in kinds.items():
         seen[kind] += is_here
 
@@ -395,6 +415,16 @@ def with_random_exceptions(mission, rng):
     return replace(mission, lines=lines)
 
 
+def with_random_rounding(mission, rng):
+    """Half have exceptions too. Many have long steps and tight deadlines, so some starts stay."""
+    if rng.random() < 1 / 4:
+        window = math.ceil((mission.shift + rng.randrange(60)) / mission.sol_minutes * 86400)
+        mission = replace(mission, deadline=(mission.data + window) % 86400)
+    if rng.random() < 1 / 2:
+        mission = with_random_exceptions(mission, rng)
+    return replace(mission, round_to=rng.choice([1, 2, 3, 4, 5, 6, 10, 12] + [15, 20, 30, 60] * 4))
+
+
 def main():
     seen, rng = Counter(), random.Random(1)
     check(Mission("2012-08-05T13:49:59Z", "America/Los_Angeles", [Hours(0, 3, 7 * 60, 20 * 60)],
@@ -405,6 +435,8 @@ def main():
         check(random_mission(rng), seen)
     for _ in range(300):
         check(with_random_exceptions(random_mission(rng), rng), seen)
+    for _ in range(300):
+        check(with_random_rounding(random_mission(rng), rng), seen)
 
     # The missions have to keep reaching each kind of case.
     assert min(seen.values()) >= 10, seen

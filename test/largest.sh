@@ -20,6 +20,10 @@ test "$(tail -n 1 out)" = "Uncovered: 3550000"
 solshift --first-sol 3550000 --sols 1 --hours 00:00-24:00 --shift 30h
 grep -q '^3549999-3550000  sol 3549997  Thu 9987-10-08 22:27 UTC' out
 
+# Each of these waits for the hour unless it would miss its deadline, so the last depends on them all.
+solshift --first-sol 3550000 --sols 1 --hours 00:00-24:00 --shift 29h01m --round 1h
+grep -q '^3550000  sol 3549998  Fri 9987-10-09 22:00 UTC' out
+
 # Each of these files has some 10,000 lines, last first, and reaches across nearly all of the mission.
 ranges() {
   awk -v form="$1" -v count="$2" -v spare="$3" 'BEGIN {
