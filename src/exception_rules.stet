@@ -51,6 +51,7 @@ pub spec fn are_alike(one: Mission, other: Mission) -> Bool {
     and one.staff.is_day_off.usual == other.staff.is_day_off.usual
     and one.staff.periods == other.staff.periods
     and one.staff.shift_minutes == other.staff.shift_minutes
+    and one.staff.round_minutes == other.staff.round_minutes
     and identical(one.staff.zone, other.staff.zone)
 }
 

@@ -3,11 +3,11 @@
 // A plan's shift needs newer data than the previous plan had, and follows that plan's shift. The
 // plan goes up at the first deadline that such a shift can meet, and holds the sols until the next
 // plan does. Those that don't fit in it are uncovered.
-part schedule_rules, schedule_proofs, schedule_past
+part schedule_rules, schedule_proofs, schedule_rounding, schedule_past
 
 import ./mars { MarsTime, Minute, Sol, exact_minute, max_sol }
 import ./mission { Mission, PlannedSol }
-import ./staff { Shift, first_minute, last_minute }
+import ./staff { DatedMinute, Shift, first_minute, last_minute }
 
 // `data_sol` is the sol of the newest data that has arrived when the shift starts.
 pub data Plan { shift: Shift, data_sol: Sol }
@@ -100,6 +100,9 @@ fn choose_shift(mission: Mission, sol: PlannedSol, earliest: Shift) -> Shift {
 // Puts a chosen shift off to the next round time. It stays as it is if it would then leave the
 // permitted hours or miss the sol's deadline.
 fn round_shift(mission: Mission, sol: PlannedSol, chosen: Shift) -> Shift {
+  proved require is_in_time(mission, sol, chosen)
+  claim is_in_time(mission, sol, result) and is_rounded(mission, sol, chosen, result)
+
   if mission.staff.round_minutes == 1 { return chosen }
   length = mission.staff.shift_minutes
   closes = mission.window_closes(sol) else panic("a sol that gets a plan has a deadline")
@@ -133,7 +136,9 @@ fn next_upload(mission: Mission, previous: Plan?, from: Int, through: PlannedSol
   chosen = choose_shift(mission, sol, earliest)
   shift = round_shift(mission, sol, chosen)
   plan = Plan { shift, data_sol: newest_data(mission, shift.start) }
-  proof chosen_plan_is_best(mission, previous, sol, earliest, plan)
+  spec unrounded = Plan { shift: chosen, data_sol: newest_by(mission, chosen.start) }
+  proof chosen_plan_is_first_choice(mission, previous, sol, earliest, unrounded)
+  proof rounded_plan_is_best(mission, previous, sol, unrounded, plan)
   Upload { sol, plan }
 }
 

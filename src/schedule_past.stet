@@ -5,6 +5,7 @@ part of schedule
 pub spec fn agree_through(one: Mission, other: Mission, sol: PlannedSol) -> Bool {
   one.clock == other.clock
     and one.staff.shift_minutes == other.staff.shift_minutes
+    and (every minute: DatedMinute { one.staff.is_round(minute) == other.staff.is_round(minute) })
     and one.deadline_time.on(sol) is not none
     and (every earlier in 0..=sol {
       one.data_time.on(earlier) == other.data_time.on(earlier)
@@ -65,6 +66,27 @@ proof fn same_best_plans(
     if is_workable(one, sol, plan) {
       is_newest(one, plan.data_sol, plan.shift.start)
         == is_newest(other, plan.data_sol, plan.shift.start)
+    }
+  }
+
+  prove every plan: Plan {
+    is_first_choice(one, previous, sol, plan) == is_first_choice(other, previous, sol, plan)
+  }
+
+  same_rounding(one, other, through, sol)
+}
+
+proof fn same_rounding(one: Mission, other: Mission, through: PlannedSol, sol: PlannedSol) {
+  require agree_through(one, other, through) and sol <= through
+  claim every from: DatedMinute {
+    every start: DatedMinute {
+      can_round(one, sol, from, start) == can_round(other, sol, from, start)
+    }
+  }
+
+  prove every start: Int {
+    if meets_deadline(one, sol, start + one.staff.shift_minutes) {
+      one.staff.may_start(start) == other.staff.may_start(start)
     }
   }
 }

@@ -41,6 +41,23 @@ spec fn is_chosen(mission: Mission, sol: PlannedSol, earliest: Shift, shift: Shi
   }
 }
 
+// The sol of the newest data that has arrived by this minute, if any has.
+spec fn newest_by(mission: Mission, minute: Int) -> Sol {
+  claim every data_sol: Sol {
+    if has_arrived(mission, data_sol, minute) { is_newest(mission, result, minute) }
+  }
+
+  for data_sol in reverse 0..max_sol + 1 {
+    invariant every later: Sol {
+      if later >= data_sol { not has_arrived(mission, later, minute) }
+    }
+
+    if has_arrived(mission, data_sol, minute) { return data_sol }
+  }
+
+  0
+}
+
 // The previous plan was done by its own deadline, so it's never in the way of a sol's own data.
 proof fn own_data_is_new(mission: Mission, previous: Plan?, from: PlannedSol, through: PlannedSol) {
   require if previous is some(plan) { from > 1 and is_workable(mission, from - 1, plan) }
@@ -92,8 +109,8 @@ proof fn possible_plans_are_searched(
   }
 }
 
-// The shift that `choose_shift` picks, with the newest data, makes the best plan.
-proof fn chosen_plan_is_best(
+// The shift that `choose_shift` picks, with the newest data, is the first choice.
+proof fn chosen_plan_is_first_choice(
   mission: Mission,
   previous: Plan?,
   sol: PlannedSol,
@@ -108,9 +125,39 @@ proof fn chosen_plan_is_best(
   require is_in_time(mission, sol, plan.shift) and earliest.start <= plan.shift.start
   require is_chosen(mission, sol, earliest, plan.shift)
   require is_newest(mission, plan.data_sol, plan.shift.start)
-  claim is_best_plan(mission, previous, sol, plan)
+  claim is_first_choice(mission, previous, sol, plan)
 
   prove is_fresh(mission, sol, plan)
+}
+
+// No data comes between a sol's own and its deadline, so a shift that's put off is still fresh.
+proof fn rounded_plan_is_best(
+  mission: Mission,
+  previous: Plan?,
+  sol: PlannedSol,
+  chosen: Plan,
+  plan: Plan,
+) {
+  require is_first_choice(mission, previous, sol, chosen)
+  require is_in_time(mission, sol, plan.shift)
+    and is_rounded(mission, sol, chosen.shift, plan.shift)
+  require is_newest(mission, plan.data_sol, plan.shift.start)
+  claim is_best_plan(mission, previous, sol, plan)
+
+  prove chosen.data_sol <= plan.data_sol
+  prove is_fresh(mission, sol, plan)
+  prove is_possible(mission, previous, sol, plan)
+}
+
+proof fn first_choice_is_unique(mission: Mission, previous: Plan?, sol: PlannedSol) {
+  claim every one: Plan {
+    every other: Plan {
+      if is_first_choice(mission, previous, sol, one)
+          and is_first_choice(mission, previous, sol, other) {
+        one.shift.start == other.shift.start
+      }
+    }
+  }
 }
 
 // A sol has just one best plan, so any that's found is the one that the rules put up.
@@ -120,7 +167,7 @@ proof fn best_plan_goes_up(mission: Mission, sol: PlannedSol, plan: Plan) {
 
   previous = last_plan(mission, sol - 1)
   if best_plan(mission, previous, sol) is some(found) {
-    prove is_as_good(mission, sol, plan, found) and is_as_good(mission, sol, found, plan)
+    first_choice_is_unique(mission, previous, sol)
     prove found.shift.start == plan.shift.start
     prove found.data_sol == plan.data_sol
   }

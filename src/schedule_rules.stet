@@ -62,9 +62,9 @@ spec fn is_as_good(mission: Mission, sol: PlannedSol, plan: Plan, other: Plan) -
   }
 }
 
-// Whether this is the plan that the rules give this sol: a possible one, with the sol's own data if
-// that comes in time, which is as good as any such plan, and which names its data truly.
-pub spec fn is_best_plan(mission: Mission, previous: Plan?, sol: PlannedSol, plan: Plan) -> Bool {
+// Whether this is the sol's plan before rounding: a possible one, with the sol's own data if that
+// comes in time, which is as good as any such plan, and which names its data truly.
+spec fn is_first_choice(mission: Mission, previous: Plan?, sol: PlannedSol, plan: Plan) -> Bool {
   opaque
   is_possible(mission, previous, sol, plan)
     and is_fresh(mission, sol, plan)
@@ -73,6 +73,40 @@ pub spec fn is_best_plan(mission: Mission, previous: Plan?, sol: PlannedSol, pla
       if is_possible(mission, previous, sol, other) and is_fresh(mission, sol, other) {
         is_as_good(mission, sol, plan, other)
       }
+    }
+}
+
+// Whether `start` is the first round time from `from` on, and this sol's shift could start then.
+spec fn can_round(
+  mission: Mission,
+  sol: PlannedSol,
+  from: DatedMinute,
+  start: DatedMinute,
+) -> Bool {
+  from <= start
+    and mission.staff.is_round(start)
+    and (every minute in from..start { not mission.staff.is_round(minute) })
+    and mission.staff.may_start(start)
+    and meets_deadline(mission, sol, start + mission.staff.shift_minutes)
+}
+
+// Whether the shift starts at the next round time if it can, and otherwise when it was chosen to.
+spec fn is_rounded(mission: Mission, sol: PlannedSol, chosen: Shift, shift: Shift) -> Bool {
+  can_round(mission, sol, chosen.start, shift.start)
+    or (shift.start == chosen.start
+      and every start: DatedMinute { not can_round(mission, sol, chosen.start, start) })
+}
+
+// Whether this is the plan that the rules give this sol: its first choice, rounded. It has to be
+// possible still, and goes by the data that has arrived when the rounded shift starts.
+pub spec fn is_best_plan(mission: Mission, previous: Plan?, sol: PlannedSol, plan: Plan) -> Bool {
+  opaque
+  is_possible(mission, previous, sol, plan)
+    and is_fresh(mission, sol, plan)
+    and is_newest(mission, plan.data_sol, plan.shift.start)
+    and any chosen: Plan {
+      is_first_choice(mission, previous, sol, chosen)
+        and is_rounded(mission, sol, chosen.shift, plan.shift)
     }
 }
 

@@ -173,6 +173,18 @@ pub spec fn Staff.is_round(self, minute: DatedMinute) -> Bool {
   @wall_clock(minute).floor_mod(60) % @round_minutes == 0
 }
 
+// Returns the minutes until a clock that shows this time shows a round one, if it isn't changed.
+fn minutes_to_round(shown: Int, step: RoundMinutes) -> Int {
+  claim 0 <= result < step
+  claim every later in shown..=shown + result {
+    (later.floor_mod(60) % step == 0) == (later == shown + result)
+  } by {
+    cases step
+  }
+
+  (-shown).floor_mod(step)
+}
+
 // Returns the first round time in `from..limit`.
 pub fn Staff.next_round_time(self, from: DatedMinute, limit: DatedMinute) -> DatedMinute? {
   claim if result is some(round) { from <= round < limit and @is_round(round) }
@@ -180,7 +192,9 @@ pub fn Staff.next_round_time(self, from: DatedMinute, limit: DatedMinute) -> Dat
 
   var now = from
   while now < limit {
-    wait = (-@wall_clock(now)).floor_mod(@round_minutes)
+    invariant from <= now and every minute in from..now { not @is_round(minute) }
+
+    wait = minutes_to_round(@wall_clock(now), @round_minutes)
     if wait == 0 { return now }
 
     // The clocks may change by part of an hour, which moves the round times.
