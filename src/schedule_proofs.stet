@@ -146,7 +146,6 @@ proof fn rounded_plan_is_best(
 
   prove chosen.data_sol <= plan.data_sol
   prove is_fresh(mission, sol, plan)
-  prove is_possible(mission, previous, sol, plan)
 }
 
 proof fn first_choice_is_unique(mission: Mission, previous: Plan?, sol: PlannedSol) {
@@ -166,6 +165,10 @@ proof fn best_plan_goes_up(mission: Mission, sol: PlannedSol, plan: Plan) {
   claim last_upload(mission, sol) == sol and last_plan(mission, sol) == plan
 
   previous = last_plan(mission, sol - 1)
+
+  // The plan itself shows that one can be made for this sol.
+  prove can_plan(mission, previous, sol) by { prove is_possible(mission, previous, sol, plan) }
+  prove last_upload(mission, sol) == sol by { unfold last_upload(mission, sol) 1 }
   if best_plan(mission, previous, sol) is some(found) {
     first_choice_is_unique(mission, previous, sol)
     prove found.shift.start == plan.shift.start

@@ -14,8 +14,6 @@ pub proof fn rounding_is_slight(
   claim plan.shift.end - plan.shift.start == chosen.shift.end - chosen.shift.start
   claim every minute in chosen.shift.start..plan.shift.start { not mission.staff.is_round(minute) }
   claim chosen.shift.start <= plan.shift.start and chosen.data_sol <= plan.data_sol
-
-  first_choice_is_unique(mission, previous, sol)
 }
 
 // Without `--round`, each sol gets its first choice.
@@ -28,19 +26,12 @@ pub proof fn no_rounding_changes_nothing(
   require mission.staff.round_minutes == 1
   claim is_best_plan(mission, previous, sol, plan) == is_first_choice(mission, previous, sol, plan)
 
-  prove every minute: DatedMinute { mission.staff.is_round(minute) }
-
-  if is_first_choice(mission, previous, sol, plan) {
-    rounded_plan_is_best(mission, previous, sol, plan, plan)
-  }
-
   prove every chosen: Plan {
     if is_first_choice(mission, previous, sol, chosen)
         and is_best_plan(mission, previous, sol, plan) {
       chosen == plan
     }
   } by {
-    rounding_is_slight(mission, previous, sol, chosen, plan)
     prove mission.staff.is_round(chosen.shift.start)
   }
 }

@@ -178,8 +178,6 @@ fn minutes_to_round(shown: Int, step: RoundMinutes) -> Int {
   claim 0 <= result < step
   claim every later in shown..=shown + result {
     (later.floor_mod(60) % step == 0) == (later == shown + result)
-  } by {
-    cases step
   }
 
   (-shown).floor_mod(step)
@@ -192,6 +190,7 @@ pub fn Staff.next_round_time(self, from: DatedMinute, limit: DatedMinute) -> Dat
 
   var now = from
   while now < limit {
+    // No jump passes over a round time.
     invariant from <= now and every minute in from..now { not @is_round(minute) }
 
     wait = minutes_to_round(@wall_clock(now), @round_minutes)
