@@ -48,6 +48,7 @@ data that morning, and plan sol 9 from Monday's data on Tuesday morning.
 | `--hours` | Permitted Earth hours, as `08:00-20:00`, `00:00-24:00` or `"mon-wed,fri 22:00-06:00"`. Repeat it to add more | required |
 | `--zone` | The staff's time zone, by its IANA name | `UTC` |
 | `--shift` | The length of a shift, in whole minutes, as `7h30m` | `8h` |
+| `--round` | Start shifts at round times, as below. Whole minutes that divide an hour, as `15m`, `30m` or `1h` | none |
 | `--max-plan` | The most sols that one plan can hold | 3 |
 | `--first-sol`, `--sols` | Which sols to show | 1, 37 |
 | `--except` | A file of exceptions, as below | none |
@@ -91,7 +92,7 @@ the two. If there's no such arrival, or it came before an earlier sol's deadline
 It's marked `NONE`, and planned as a late sol is. A cancelled deadline counts as no deadline. Its sol
 is marked `-` and begins no plan, so only rules 3 and 4 apply to it.
 
-Shifts are unbroken, start on a whole minute and start as early as they can.
+Shifts are unbroken and start on a whole minute. Before any rounding, they start as early as they can.
 
 1. A sol whose data comes in time gets a new plan, from that data.
 2. A late sol gets a new plan from older data, even if the last plan has room for it, whenever there's
@@ -105,6 +106,18 @@ Shifts are unbroken, start on a whole minute and start as early as they can.
    takes the earliest that has the newest "Data from".
 3. Otherwise it's planned together with the sols of the last plan, if that has room.
 4. Otherwise it's **uncovered**.
+
+## Round starts
+
+With `--round TIME`, a time is round if its minutes past the hour, on the staff's clock, are a multiple
+of TIME. Each shift is chosen as above, and if its start isn't round, it's put off to the next round
+time. So with `30m`, a shift of 10:26 to 18:26 becomes 10:30 to 18:30.
+
+**A shift keeps its start if it would otherwise leave the permitted hours, touch a day off or miss its
+deadline,** so a calendar can still have starts that aren't round.
+
+"Data from" and the Mars times go by the shift as it's printed, and the next plan follows from that
+shift. Data arrivals, deadlines and the marks under "Data" don't change. The heading gives TIME.
 
 ## What's proved, and what's tested
 
@@ -121,7 +134,9 @@ calendar and exits with 0, it's proved that:
 - A plan's "Data from" is the newest data that has arrived when its shift starts. It's newer than any
   earlier plan's.
 - No shift starts before the exact arrival of that data, or ends after the exact deadline of its plan's
-  first sol. Each has the full length and starts as early as the rules allow, and no two overlap.
+  first sol. Each has the full length, rounded or not, and no two overlap.
+- Each shift is chosen as early as the rules allow, and without `--round` it starts then. With it, the
+  shift starts at the first round time from then on if it fits there, and otherwise isn't moved.
 - Every minute of a shift falls in the permitted hours, by the weekday and time in the staff's zone,
   and that zone is a whole number of minutes from UTC at the time.
 - No shift touches a day off, by the date in the staff's zone, uses lost data, or is worked for a
@@ -147,8 +162,8 @@ Only tested:
   exit codes, and that nothing crashes. The ranges of dates and sols are checked as it runs.
 
 The schedule is compared with a model that goes a minute at a time. The built program's output, for 302
-missions without exceptions and 300 with them, is read back and compared with the rules above, worked
-with Python's exact fractions and time zones. Earth times are read back around each zone's clock changes
-from 1800 to 2039, to check that none could be taken for another.
+missions without exceptions, 300 with them and 300 with `--round`, is read back and compared with the
+rules above, worked with Python's exact fractions and time zones. Earth times are read back around each
+zone's clock changes from 1800 to 2039, to check that none could be taken for another.
 
 Leap seconds aren't counted. The time zones are those that were known when the program was built.
