@@ -121,37 +121,36 @@ shift. Data arrivals, deadlines and the marks under "Data" don't change. The hea
 
 ## What's proved, and what's tested
 
-The proofs begin with the options and the lines of exceptions once they've been read, and end with the
-calendar's rows, plans and lists, just before they're written as text. For any run that prints a
-calendar and exits with 0, it's proved that:
+The proofs cover the planning. Reading the input and writing the calendar as text are only tested. For
+any run that prints a calendar and exits with 0, it's proved that:
 
-- What's printed is the heading and the calendar for the options and the file that were read. No
-  option or exception is rounded or left out on the way to the schedule, and a sol or a date that no
-  line names is as usual.
+- The calendar is made from the options and exceptions as they were read, with none rounded or left
+  out. A sol or a date that no exception names keeps its usual times, hours and limit.
 - Each data arrival is the exact instant rounded up to a minute, and each deadline is the exact
-  instant rounded down, moved or not, however many sols have passed. Earth to Mars is right to a Mars
-  second.
+  instant rounded down, moved or not, however many sols have passed.
 - A plan's "Data from" is the newest data that has arrived when its shift starts. It's newer than any
   earlier plan's.
 - No shift starts before the exact arrival of that data, or ends after the exact deadline of its plan's
   first sol. Each has the full length, rounded or not, and no two overlap.
-- Each shift is chosen as early as the rules allow, and without `--round` it starts then. With it, the
-  shift starts at the first round time from then on if it fits there, and otherwise isn't moved.
-- Every minute of a shift falls in the permitted hours, by the weekday and time in the staff's zone,
-  and that zone is a whole number of minutes from UTC at the time.
-- No shift touches a day off, by the date in the staff's zone, uses lost data, or is worked for a
-  cancelled deadline.
+- Given the plan before it, each shift is chosen as early as the rules allow. `--round` then puts it
+  off to the next round time if it isn't round and fits there. Otherwise it starts as chosen.
+- Every minute of a shift is in the permitted hours, and not on a day off, by the staff's clock.
+- No shift uses lost data, or is worked for a cancelled deadline.
 - Adding or removing an exception never changes the shift or the data of a plan that was due before
-  its first sol or date began.
-- Each sol that was asked for has one row, and is in exactly one plan or one run of uncovered sols.
-  Its row names that plan. "Planned together" is just the plans that hold several sols.
-- A sol has the same plan whichever sols are shown. Plans are shown whole, and none holds more than
-  `--max-plan` sols, or than a `max-plan` line gives for its first sol.
+  the exception's first sol or date began.
+- Each sol that was asked for has one row, and is in exactly one plan or is listed once as uncovered.
+  Its row says which. "Planned together" lists just the plans that hold several sols.
+- A sol has the same plan whichever sols are shown. Plans are shown whole, and none holds more sols
+  than its limit, which is `--max-plan` unless a `max-plan` line names its first sol.
 - A sol is marked as cancelled, as having no data or as late exactly when the rules above say so. Any
   other sol begins a plan made from its own data.
 - A sol that's late or has no data begins a plan whenever rule 2 allows one, and after a cancelled
   deadline that plan has the newest data that it could. A sol is uncovered only if it can't begin a
   plan, and the last plan is full or there hasn't been one.
+
+Each plan takes the earlier ones as fixed, so other shifts might have covered more sols. For the same
+reason, **rounding one shift can move later ones by many hours, or leave a sol uncovered** that has a
+plan without `--round`.
 
 Only tested:
 
