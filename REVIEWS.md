@@ -37,3 +37,51 @@ Each of these keeps the written rules, exits with 0, and could hurt a planner. T
 4. **Should a file whose lines end in a bare CR be refused?** It's read as one line, so if it begins
    with a comment, all of it is ignored. With item 3's options and the file
    `# holidays\roff 2027-01-04\r`, the heading names the file, and sol 1's shift is on 4 January.
+
+## 2027-01-08, at 9d9447f (a second look)
+
+**No bug found.** Most of this used the `stet release` build, which is the one README.md tells users to run.
+
+### What was tried
+
+- 4,000 missions against another new model of README.md's rules, comparing every cell, Mars times
+  included. They had sols of 1 to 16 Earth days, shifts of 1 minute to 50 hours, up to five `--hours`,
+  data within a second of the deadline, starts with offsets and nanoseconds, years from 2 to 9990, and
+  files with tabs, mixed line ends and Latin-1 comments. All agreed.
+- The 993 of those without `--round` print the same bytes as the program did before that option
+  (fb890ed), and sol 2,800,000 takes no longer: 1.4 to 1.8 s, against 1.5 to 1.9 s.
+- The sols' Earth times in all 598 zones, for 2027 to 2040 and around 2087, 2400 and 9991. All but 15
+  agree with Python's. Those are in Canada, Morocco, Western Sahara, Cuba and Moldova, and look like
+  changes of law between the two databases (2025b and 2026f), which couldn't be checked here.
+- 20,000 missions at the first and last dates, or before 1973, with exceptions and rounding. Each
+  printed a calendar or was refused with 2, and none panicked.
+- 150 ways to write an option that could be misread, such as `7h30`, `8M`, `88,775` and `23:59:60Z`,
+  and some 25 odd file names and paths. Files in UTF-16, with numbers that overflow, or with a second
+  byte-order mark are refused.
+- Output that's closed, over a size limit, a terminal or a stalled non-blocking pipe, and signals
+  partway through. A calendar that was cut short never exited with 0. `TZ` and the locale change nothing.
+- Files of 10,000 lines with thousands of conjunctions take under 1 s, or up to 16 s with shifts of
+  100 weeks. Printing 2,800,000 sols takes 1.3 GB.
+
+### For the owner to decide
+
+These also keep the written rules and exit with 0. They use the options above item 1, and items 1 to 4
+are still open.
+
+5. **Should there be a rest between shifts, or a mark where there's none?** With
+   `--data 03:00 --hours "mon-fri 06:30-22:30" --sols 669`, 32 of the 512 shifts start at the minute
+   that the last one ends. On Monday 25 January, sol 21's is 06:30 to 14:30 and sol 22's is 14:30 to
+   22:30, which is 16 hours unbroken if there's one team.
+6. **Should a `max-plan` line be reported when no plan begins on its sols?** Take
+   `--data 16:00 --hours "mon-fri 07:00-20:00" --first-sol 421 --sols 18`, with the lines
+   `max-plan 423 18` and `deadline 424-437 none`. One plan holds sols 423-437. Add `off 2028-03-13`,
+   and sol 423 joins sol 421's plan, so the `max-plan` line does nothing. All of 424-437 is listed as
+   uncovered, with no hint of why.
+7. **Should `--zone EST` and `--zone MST` be refused?** `PST` is, and `CET` has summer time, but these
+   two have none. With `--data 16:00 --hours 07:00-20:00` and `EST` as the zone, sol 180's commands are
+   due at 03:31 EST on 8 July, when New York's clocks show 04:31. The hours are an hour out too.
+8. **Should a file whose last line has no line end be refused?** If the file in README.md is cut two
+   bytes short, it ends in `max-plan 421-423 1` and is accepted. With
+   `--data 16:00 --hours "mon-fri 07:00-20:00" --sols 669`, 16 sols are then uncovered in place of 1.
+   Joining such a file to another with `cat` can also hide a line in a comment, as in
+   `off 2027-01-05 # holidayoff 2027-01-04`, which leaves a shift on 4 January.
