@@ -16,6 +16,50 @@ test "spaces, tabs, comments, CRLF and a byte-order mark are skipped, and each l
     == [:blank, :blank, :blank, holiday, holiday]
 }
 
+table LineEnd | text: Str {
+  lf          | "\n"
+  crlf        | "\r\n"
+  cr          | "\r"
+}
+
+type Sample = empty | spaces | comment | not_utf8 | holiday | commented | mistaken
+
+// Returns a line without its end, and what it means.
+fn Sample.line(self) -> (List<u8>, Line) {
+  match self {
+    :empty => ([], :blank)
+    :spaces => (concat([" \t"]), :blank)
+    :comment => (concat(["# off 2027-01-01"]), :blank)
+    :not_utf8 => (concat(["# caf", [u8(0xe9)]]), :blank)
+    :holiday => (concat(["off 2027-11-25"]), off("2027-11-25", "2027-11-25"))
+    :commented => (concat(["max-plan 3 9 #"]), :max_plan(sols(3, 3), 9))
+    :mistaken => (concat(["off"]), :bad(:off_form))
+  }
+}
+
+test "each line is read in its place, whichever line end the file is saved with" (
+  samples: List<Sample>,
+) {
+  end = each(LineEnd.all)
+  contents = samples.flat_map(sample => concat([sample.line().0, end.text]))
+  expect read(contents) == samples.map(sample => sample.line().1)
+}
+
+test "line ends may be mixed, and the last may be left out" (
+  ended: List<(Sample, LineEnd)>,
+  last: Sample,
+) {
+  var contents = concat([each("", "\u{feff}")]), meant = List<Line>()
+  for (sample, end) in ended {
+    completes_crlf = contents.ends_with("\r") and sample is :empty and end is :lf
+    if not completes_crlf { meant.push(sample.line().1) }
+    contents += concat([sample.line().0, end.text])
+  }
+
+  if last is not :empty { meant.push(last.line().1) }
+  expect read(contents + last.line().0) == meant
+}
+
 test "only a comment may have bytes that aren't UTF-8" {
   expect read(concat(["# No", [u8(0xeb)], "l"])) == [:blank]
   expect read(concat(["off 2027-12-25", [u8(0xeb)]])) == [:bad(:bad_date)]
