@@ -26,6 +26,7 @@
 9. An exception never changes the shift or the data of a plan that was due before its first sol or
    date began.
 10. Rounding never shortens a shift, or puts it off past the next round time.
+11. A file gives the same calendar, or the same bad line, whether its lines end in LF, CRLF or a bare CR.
 
 ## Other rules that a user would notice
 

@@ -79,8 +79,8 @@ max-plan 421-423 18
 
 SOLS is `12` or `12-25`, from 1 to 4000000, or from 0 for `data`. Ranges include both ends, and TIME
 and N are written as in the options. Spaces or tabs separate words, `#` begins a comment, blank lines
-are skipped, and lines may end in CRLF. Exceptions outside the shown sols count too, and the heading
-names the file.
+are skipped, and lines may end in LF, CRLF or a bare CR, in any mixture. Exceptions outside the shown
+sols count too, and the heading names the file.
 
 Days off may overlap, but no sol may be named by two lines of the same kind. If the file has a bad
 line, no calendar is printed, and the message says which is the first and what's wrong with it.

@@ -39,10 +39,11 @@ pub data BadLine { number: Int, mistake: Mistake }
 
 const separators = ascii_set(" \t")
 
-// Returns an item for each line of the file. Bytes that aren't UTF-8 do no harm in a comment, and
-// make a bad line anywhere else.
+// Returns an item for each line of the file, which LF, CRLF or a bare CR may end. Bytes that aren't
+// UTF-8 do no harm in a comment, and make a bad line anywhere else.
 pub fn read(contents: [u8]) -> List<Line> {
-  contents.utf8_lossy().lines().map(text => read_line(text) catch mistake { :bad(mistake) })
+  with_lf = contents.utf8_lossy().replace("\r\n", "\n").replace("\r", "\n")
+  with_lf.lines().map(text => read_line(text) catch mistake { :bad(mistake) })
 }
 
 fn read_line(text: Str) -> Line {
