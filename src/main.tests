@@ -924,3 +924,13 @@ test "bad lines are numbered by LF, CRLF and a bare CR alike" with scenarios {
       == bad_line("line 6: it names a sol that an earlier line of its kind named")
   })
 }
+
+test "EST and MST are refused, since the staff may have summer time" with scenarios {
+  name = each("EST", "MST")
+  with_tool(() => {
+    expect solshift("--hours 'mon-fri 07:00-20:00' --zone {name} --first-sol 180 --sols 1")
+      == refused(
+        "--zone doesn't say whether the staff have summer time, so give a place's name, such as America/New_York, America/Denver or America/Phoenix"
+      )
+  })
+}
