@@ -1,5 +1,7 @@
 // These tests run the real main on a simulated machine.
+import tzdata
 import server/scenarios { CommandResult, run_command, write_file }
+import ./helpers { instant }
 
 const usual: List<(Text, Text)> = [
   ("sol-length", "88775.244147"),
@@ -932,5 +934,35 @@ test "EST and MST are refused, since the staff may have summer time" with scenar
       == refused(
         "--zone doesn't say whether the staff have summer time, so give a place's name, such as America/New_York, America/Denver or America/Phoenix"
       )
+  })
+}
+
+// Returns the zones that have no summer time, though a place that has it goes by their name for
+// part of the year.
+fn misleading_zone_names() -> Set<Text> {
+  seasons = ["01", "07"].map(month => instant("2027-{month}-15T00:00:00Z").moment())
+  var misleading = Set<Text>()
+  for place in tzdata.names().filter_map(name => tzdata.load(name)) {
+    for season in seasons {
+      name = place.offset_at(season).name
+      namesake = tzdata.load(name) else continue
+      has_summer_time = seasons.any(at => namesake.offset_at(at).dst)
+      differs = seasons.any(at => namesake.offset_at(at).seconds != place.offset_at(at).seconds)
+      if differs and not has_summer_time { misleading.add(name) }
+    }
+  }
+
+  misleading
+}
+
+test "a zone is refused just if staff who have summer time could take it for theirs"
+    with scenarios {
+  set_time_limit(120s)
+
+  // The owner accepts these two, though London and Adak go by them in winter.
+  refusals = misleading_zone_names().difference(Set.of(["GMT", "HST"]))
+  with_tool(() => {
+    expect tzdata.names().filter(name => solshift("--zone {name} --sols 1").exit_code != 0)
+      == refusals.keys().sorted()
   })
 }
