@@ -46,12 +46,16 @@ data that morning, and plan sol 9 from Monday's data on Tuesday morning.
 | `--start` | The Mars midnight that begins sol 0, in RFC 3339, read to the nanosecond | required |
 | `--data`, `--deadline` | Mars times of each sol's data arrival and command deadline, as `HH:MM` or `HH:MM:SS`. A Mars hour is a 24th of a sol | required |
 | `--hours` | Permitted Earth hours, as `08:00-20:00`, `00:00-24:00` or `"mon-wed,fri 22:00-06:00"`. Repeat it to add more | required |
-| `--zone` | The staff's time zone, by its IANA name | `UTC` |
+| `--zone` | The staff's time zone, by its IANA name, but not `EST` or `MST` | `UTC` |
 | `--shift` | The length of a shift, in whole minutes, as `7h30m` | `8h` |
 | `--round` | Start shifts at round times, as below. Whole minutes that divide an hour, as `15m`, `30m` or `1h` | none |
 | `--max-plan` | The most sols that one plan can hold | 3 |
 | `--first-sol`, `--sols` | Which sols to show | 1, 37 |
 | `--except` | A file of exceptions, as below | none |
+
+`EST` and `MST` are refused, since they don't say whether the staff have summer time. Give a place's
+name, such as `America/New_York`, `America/Denver` or `America/Phoenix`. Every other zone is accepted,
+even `GMT` and `HST`, which have no summer time either. London's staff need `Europe/London`.
 
 It exits with 0 when it has printed a calendar, even one with uncovered sols, with 2 for a mistake in
 the options or the file of exceptions, and with 1 if the calendar couldn't be written. A closed pipe

@@ -64,6 +64,7 @@ pub TimeOption is FromText {
 
 pub table Problem | message: LogLine {
   unknown_zone    | "--zone has to be a time zone's name, such as America/Los_Angeles or UTC"
+  unclear_zone    | "--zone doesn't say whether the staff have summer time, so give a place's name, such as America/New_York, America/Denver or America/Phoenix"
   shift_too_long  | "--shift is longer than any calendar"
   out_of_dates    | "the mission has to fit between 0000-01-02 and 9999-12-30, with --max-plan sols to spare"
   odd_offset      | "--zone isn't a whole number of minutes from UTC throughout the mission"
@@ -101,6 +102,9 @@ pub fn Options.request(self, lines: [Line]) -> Request {
     ends = mission.all_due_by(horizon(mission, result.sols))
     every minute in begins..=ends { is_whole_minutes_from_utc(mission.staff.zone, minute) }
   }
+
+  // IANA's zones of these names have no summer time, though most places that go by them do.
+  if @zone == "EST" or @zone == "MST" { fail Problem.unclear_zone }
 
   staff = Staff {
     periods: @hours.flat_map(written => written.periods),
