@@ -966,3 +966,36 @@ test "a zone is refused just if staff who have summer time could take it for the
       == refusals.keys().sorted()
   })
 }
+
+test "a start that couldn't be rounded is pointed out" with scenarios {
+  with_tool(() => {
+    options = "--hours 'mon-fri 07:30-20:00' --zone America/Los_Angeles"
+    expect solshift("{options} --first-sol 19 --sols 5 --round 60m") == CommandResult {
+      stdout: """
+        Sol 0 begins at 2027-01-04T00:00:00Z, and a sol lasts 88775.244147 seconds.
+        On Mars, data arrives at 16:00, for commands that are due at the next 09:30.
+        On Earth (America/Los_Angeles), a shift takes 8h00m within mon-fri 07:30-20:00.
+        A plan holds at most 3 sols.
+        Starts are rounded up to 60 minutes.
+
+        Sol  Sol begins                Data for it arrives       Commands due              Data  Plan
+         19  Sat 2027-01-23 04:32 PST  Fri 2027-01-22 20:19 PST  Sat 2027-01-23 14:17 PST  LATE  19-20
+         20  Sun 2027-01-24 05:11 PST  Sat 2027-01-23 20:59 PST  Sun 2027-01-24 14:57 PST  LATE  19-20
+         21  Mon 2027-01-25 05:51 PST  Sun 2027-01-24 21:39 PST  Mon 2027-01-25 15:37 PST  ok    21
+         22  Tue 2027-01-26 06:30 PST  Mon 2027-01-25 22:18 PST  Tue 2027-01-26 16:16 PST  ok    22
+         23  Wed 2027-01-27 07:10 PST  Tue 2027-01-26 22:58 PST  Wed 2027-01-27 16:56 PST  ok    23
+
+        Plan   Data from  Shift starts              Shift ends                On Mars
+        19-20  sol 17     Fri 2027-01-22 08:00 PST  Fri 2027-01-22 16:00 PST  sol 18 04:00 to sol 18 11:47
+        21     sol 20     Mon 2027-01-25 07:30 PST  Mon 2027-01-25 15:30 PST  sol 21 01:36 to sol 21 09:23
+        22     sol 21     Tue 2027-01-26 08:00 PST  Tue 2027-01-26 16:00 PST  sol 22 01:26 to sol 22 09:13
+        23     sol 22     Wed 2027-01-27 08:00 PST  Wed 2027-01-27 16:00 PST  sol 23 00:48 to sol 23 08:35
+
+        Planned together: 19-20
+        Uncovered: none
+        Not rounded: 21
+
+        """,
+    }
+  })
+}
