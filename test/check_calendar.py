@@ -226,6 +226,10 @@ def plan_by_the_rules(mission):
     return late, plans
 
 
+def warning(label, entries):
+    return [f"{label}: {', '.join(entries)}"] if entries else []
+
+
 def check_no_harm(mission, calendar, plans, summary):
     """Checks what must never happen, from the printed text and without the rules for planning."""
     listed, previous_end, previous_arrival = [], -math.inf, -math.inf
@@ -244,6 +248,10 @@ def check_no_harm(mission, calendar, plans, summary):
         listed += [(sol, "UNCOVERED") for sol in sols_in(run)]
     for row in calendar:
         assert [name for sol, name in listed if sol == int(row[0])] == [row[-1]], row
+
+    # Staff who trust the heading are told of each start that it's wrong about, and of no other.
+    odd = [name for name, _, starts, *_ in plans if int(starts[18:20]) % (mission.round_to or 1)]
+    assert [line for line in summary if line.startswith("Not rounded")] == warning("Not rounded", odd)
 
 
 def window_texts(mission, sol, is_late):
@@ -279,9 +287,12 @@ def check_rules(mission, calendar, plans, summary, seen):
                 runs.append([])
             runs[-1].append(sol)
     together = [sols for _, sols in wanted if len(sols) > 1]
+    not_rounded = [name_of(sols) for start, sols in wanted
+                   if mission.round_to and mission.next_round_time(start) != start]
     assert summary == [
         "Planned together: " + (", ".join(map(name_of, together)) or "none"),
         "Uncovered: " + (", ".join(map(name_of, runs)) or "none"),
+        *warning("Not rounded", not_rounded),
     ]
 
     # Each late sol's plan, after the one before it.
