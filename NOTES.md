@@ -2,10 +2,7 @@
 
 ## Open questions about the spec
 
-- What should `--round` do when the shift, put off to the next round time, would leave the permitted
-  hours, touch a day off or miss its deadline? Its ticket makes no exception, but rules 3 and 4 forbid
-  that shift, rules 6 and 7 forbid dropping the plan, and rule 10 forbids a shorter or a later shift. So
-  the shift keeps the start that was chosen, which isn't round, and nothing marks it in the calendar.
+None.
 
 ## Rules that must always hold
 
@@ -27,6 +24,7 @@
    date began.
 10. Rounding never shortens a shift, or puts it off past the next round time.
 11. A file gives the same calendar, or the same bad line, whether its lines end in LF, CRLF or a bare CR.
+12. A shown plan is listed as not rounded exactly when its start isn't round.
 
 ## Other rules that a user would notice
 

@@ -118,7 +118,8 @@ of TIME. Each shift is chosen as above, and if its start isn't round, it's put o
 time. So with `30m`, a shift of 10:26 to 18:26 becomes 10:30 to 18:30.
 
 **A shift keeps its start if it would otherwise leave the permitted hours, touch a day off or miss its
-deadline,** so a calendar can still have starts that aren't round.
+deadline,** so a calendar can still have starts that aren't round. The shown plans that have one are
+listed after the "Uncovered" line, as in `Not rounded: 5-7, 21`. That line is left out if there are none.
 
 "Data from" and the Mars times go by the shift as it's printed, and the next plan follows from that
 shift. Data arrivals, deadlines and the marks under "Data" don't change. The heading gives TIME.
@@ -138,6 +139,7 @@ any run that prints a calendar and exits with 0, it's proved that:
   first sol. Each has the full length, rounded or not, and no two overlap.
 - Given the plan before it, each shift is chosen as early as the rules allow. `--round` then puts it
   off to the next round time if it isn't round and fits there. Otherwise it starts as chosen.
+- A shown plan is listed as not rounded exactly when its start isn't round, and the list is in order.
 - Every minute of a shift is in the permitted hours, and not on a day off, by the staff's clock.
 - No shift uses lost data, or is worked for a cancelled deadline.
 - Adding or removing an exception never changes the shift or the data of a plan that was due before

@@ -25,6 +25,7 @@ pub data Calendar {
   plans: List<ListedPlan>,
   together: List<Sols>,
   uncovered: List<Sols>,
+  not_rounded: List<Sols>,
 }
 
 // The last sol that a plan for these sols could hold. A long plan that begins early may reach
@@ -80,6 +81,10 @@ pub fn Calendar.new(mission: Mission, sols: Sols) -> Calendar {
 
   claim result.together
     == result.plans.map(listed => listed.sols).filter(held => held.first != held.last)
+  claim result.not_rounded
+    == result.plans
+      .filter(listed => not mission.staff.is_round(listed.plan.shift.start))
+      .map(listed => listed.sols)
 
   var rows = List<Row>(), plans = List<ListedPlan>(), uncovered = List<Sols>()
   groups = schedule(mission, horizon(mission, sols))
@@ -122,5 +127,8 @@ pub fn Calendar.new(mission: Mission, sols: Sols) -> Calendar {
   }
 
   together = plans.map(listed => listed.sols).filter(held => held.first < held.last)
-  Calendar { rows, plans, together, uncovered }
+  not_rounded = plans
+    .filter(listed => not mission.staff.shows_round_time(listed.plan.shift.start))
+    .map(listed => listed.sols)
+  Calendar { rows, plans, together, uncovered, not_rounded }
 }

@@ -77,9 +77,15 @@ fn list_text(ranges: [Sols]) -> Text {
   if ranges.is_empty() { "none" } else { ranges.map(range_text).join(", ") }
 }
 
+// The line is left out if it has nothing to list.
+fn warning(label: Str, ranges: [Sols]) -> Text {
+  if ranges.is_empty() { "" } else { "{label}: {list_text(ranges)}\n" }
+}
+
 // Every time in the calendar has to have a date.
 pub fn text(mission: Mission, take calendar: Calendar) -> Text {
-  Calendar { rows, plans, together, uncovered } = take calendar
+  Calendar { rows, plans, together, uncovered, not_rounded } = take calendar
   summary = "Planned together: {list_text(together)}\nUncovered: {list_text(uncovered)}\n"
+    + warning("Not rounded", not_rounded)
   [sol_table(mission, rows), plan_table(mission, plans), summary].join("\n")
 }

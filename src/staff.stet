@@ -183,6 +183,12 @@ fn minutes_to_round(shown: Int, step: RoundMinutes) -> Int {
   (-shown).floor_mod(step)
 }
 
+pub fn Staff.shows_round_time(self, minute: DatedMinute) -> Bool {
+  claim result == @is_round(minute)
+
+  @wall_clock(minute).floor_mod(@round_minutes) == 0
+}
+
 // Returns the first round time in `from..limit`.
 pub fn Staff.next_round_time(self, from: DatedMinute, limit: DatedMinute) -> DatedMinute? {
   claim if result is some(round) { from <= round < limit and @is_round(round) }
