@@ -289,10 +289,15 @@ def check_rules(mission, calendar, plans, summary, seen):
     together = [sols for _, sols in wanted if len(sols) > 1]
     not_rounded = [name_of(sols) for start, sols in wanted
                    if mission.round_to and mission.next_round_time(start) != start]
+    beginnings = {sols[0] for _, sols in all_plans}
+    idle = sorted([*range(line.first, line.last + 1)] for line in mission.lines
+                  if line.kind == "max-plan" and beginnings.isdisjoint(range(line.first, line.last + 1)))
+    unused = [sols for sols in idle if sols[-1] <= shown[-1]]
     assert summary == [
         "Planned together: " + (", ".join(map(name_of, together)) or "none"),
         "Uncovered: " + (", ".join(map(name_of, runs)) or "none"),
         *warning("Not rounded", not_rounded),
+        *warning("Unused max-plan", [*map(name_of, unused)]),
     ]
 
     # Each late sol's plan, after the one before it.
@@ -325,6 +330,12 @@ def check_rules(mission, calendar, plans, summary, seen):
                 mission.due(sol) is None for run in runs for sol in run),
             "a plan that reaches further than --max-plan could": any(
                 sols[-1] >= shown[-1] + mission.max_plan for sols in together),
+            "an unused max-plan line before the sols shown": any(
+                sols[-1] < shown[0] for sols in unused),
+            "an unused max-plan line of several sols": any(len(sols) > 1 for sols in unused),
+            "unused max-plan lines that touch": any(
+                one[-1] + 1 == other[0] for one, other in zip(unused, unused[1:])),
+            "an unused max-plan line that ends too late to list": len(unused) < len(idle),
         }
     if mission.round_to:
         # For each start that isn't round, whether the next round time would miss the deadline.
