@@ -25,6 +25,8 @@ None.
 10. Rounding never shortens a shift, or puts it off past the next round time.
 11. A file gives the same calendar, or the same bad line, whether its lines end in LF, CRLF or a bare CR.
 12. A shown plan is listed as not rounded exactly when its start isn't round.
+13. A `max-plan` line that ends by the last sol shown is listed as unused exactly when no plan begins
+    on its sols.
 
 ## Other rules that a user would notice
 

@@ -89,6 +89,10 @@ sols count too, and the heading names the file.
 Days off may overlap, but no sol may be named by two lines of the same kind. If the file has a bad
 line, no calendar is printed, and the message says which is the first and what's wrong with it.
 
+A `max-plan` line does nothing if no plan begins on any of its sols. The output then ends with an entry
+for each such line, in order of sols, as in `Unused max-plan: 6-7, 423`. A line is listed even if it's
+before the first sol shown, but never if it names a sol after the last one.
+
 ## How sols are planned
 
 A sol's data is the last arrival before its deadline, and the sol is **late** if no shift fits between

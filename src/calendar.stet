@@ -26,6 +26,7 @@ pub data Calendar {
   together: List<Sols>,
   uncovered: List<Sols>,
   not_rounded: List<Sols>,
+  unused_max_plan: List<Sols>,
 }
 
 // The last sol that a plan for these sols could hold. A long plan that begins early may reach
@@ -61,6 +62,20 @@ fn Row.new(mission: Mission, sol: PlannedSol, plan: Sols?) -> Row {
     window: Window(mission, sol),
     plan,
   }
+}
+
+fn has_plan_beginning_in(groups: [Group], range: Range) -> Bool {
+  from = groups.partition_point(group => group.first < range.first)
+  to = groups.partition_point(group => group.first <= range.last)
+  groups[from..to].any(group => group.plan is not none)
+}
+
+// Returns the sols of each `max-plan` line that ends by the sol `through`, if no plan begins on
+// them.
+fn unused_limits(mission: Mission, groups: [Group], through: PlannedSol) -> List<Sols> {
+  mission.max_plan_sols.ranges()
+    .filter(range => range.last <= through and not has_plan_beginning_in(groups, range))
+    .map(range => Sols { first: range.first, last: range.last })
 }
 
 // The schedule runs from sol 1 to the horizon, so a sol has the same plan whichever sols are shown,
@@ -130,5 +145,6 @@ pub fn Calendar.new(mission: Mission, sols: Sols) -> Calendar {
   not_rounded = plans
     .filter(listed => not mission.staff.shows_round_time(listed.plan.shift.start))
     .map(listed => listed.sols)
-  Calendar { rows, plans, together, uncovered, not_rounded }
+  unused_max_plan = unused_limits(mission, groups, sols.last)
+  Calendar { rows, plans, together, uncovered, not_rounded, unused_max_plan }
 }

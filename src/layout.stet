@@ -84,8 +84,9 @@ fn warning(label: Str, ranges: [Sols]) -> Text {
 
 // Every time in the calendar has to have a date.
 pub fn text(mission: Mission, take calendar: Calendar) -> Text {
-  Calendar { rows, plans, together, uncovered, not_rounded } = take calendar
+  Calendar { rows, plans, together, uncovered, not_rounded, unused_max_plan } = take calendar
   summary = "Planned together: {list_text(together)}\nUncovered: {list_text(uncovered)}\n"
     + warning("Not rounded", not_rounded)
+    + warning("Unused max-plan", unused_max_plan)
   [sol_table(mission, rows), plan_table(mission, plans), summary].join("\n")
 }

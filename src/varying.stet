@@ -30,6 +30,9 @@ pub fn Varying.is_always(self, value: V) -> Bool {
   @changes.is_empty() and @usual == value
 }
 
+// Returns the ranges that have been given a value, in order. Those that touch aren't merged.
+pub fn Varying.ranges(self) -> List<Range> { @changes.map(change => change.range) }
+
 // Returns how many of the changes end before this sol or day.
 fn Varying.changes_before(self, at: Int) -> Int {
   claim 0 <= result <= @changes.size
