@@ -152,6 +152,8 @@ any run that prints a calendar and exits with 0, it's proved that:
   Its row says which. "Planned together" lists just the plans that hold several sols.
 - A sol has the same plan whichever sols are shown. Plans are shown whole, and none holds more sols
   than its limit, which is `--max-plan` unless a `max-plan` line names its first sol.
+- A `max-plan` line is listed as unused exactly when it ends by the last sol shown and no plan, shown
+  or not, begins on its sols. Each is listed once, with just its own sols, and in order.
 - A sol is marked as cancelled, as having no data or as late exactly when the rules above say so. Any
   other sol begins a plan made from its own data.
 - A sol that's late or has no data begins a plan whenever rule 2 allows one, and after a cancelled

@@ -65,17 +65,39 @@ fn Row.new(mission: Mission, sol: PlannedSol, plan: Sols?) -> Row {
 }
 
 fn has_plan_beginning_in(groups: [Group], range: Range) -> Bool {
+  proved require begin_in_order(groups)
+  claim result == any group in groups { group.plan is not none and range.has(group.first) }
+
   from = groups.partition_point(group => group.first < range.first)
   to = groups.partition_point(group => group.first <= range.last)
   groups[from..to].any(group => group.plan is not none)
 }
 
-// Returns the sols of each `max-plan` line that ends by the sol `through`, if no plan begins on
-// them.
+// Returns the sols of each `max-plan` line that ends by `through`, if no plan begins on them.
 fn unused_limits(mission: Mission, groups: [Group], through: PlannedSol) -> List<Sols> {
-  mission.max_plan_sols.ranges()
-    .filter(range => range.last <= through and not has_plan_beginning_in(groups, range))
-    .map(range => Sols { first: range.first, last: range.last })
+  proved require begin_in_order(groups) and has_each_beginning(mission, groups, through)
+  claim are_the_unused_limits(mission, result, through)
+
+  ranges = mission.max_plan_sols.ranges()
+  var unused = List<Sols>()
+  for at, range in ranges {
+    invariant every named: Sols {
+      unused.has(named)
+        == (named.last <= through
+          and is_unused_limit(mission, named)
+          and ranges[..at].has(Range { first: named.first, last: named.last }))
+    }
+
+    invariant every named in unused {
+      every later in at..ranges.size { named.last < ranges[later].first }
+    }
+
+    if range.last <= through and not has_plan_beginning_in(groups, range) {
+      unused.push(Sols { first: range.first, last: range.last })
+    }
+  }
+
+  unused
 }
 
 // The schedule runs from sol 1 to the horizon, so a sol has the same plan whichever sols are shown,
@@ -100,6 +122,7 @@ pub fn Calendar.new(mission: Mission, sols: Sols) -> Calendar {
     == result.plans
       .filter(listed => not mission.staff.is_round(listed.plan.shift.start))
       .map(listed => listed.sols)
+  claim are_the_unused_limits(mission, result.unused_max_plan, sols.last)
 
   var rows = List<Row>(), plans = List<ListedPlan>(), uncovered = List<Sols>()
   groups = schedule(mission, horizon(mission, sols))

@@ -75,3 +75,38 @@ spec fn names_its_plan(mission: Mission, row: Row) -> Bool {
 }
 
 spec fn sols_in(groups: [Group]) -> Int { groups.last()?.last else 0 }
+
+spec fn begins_plan(mission: Mission, sol: PlannedSol) -> Bool { plan_for(mission, sol) == sol }
+
+// Whether a `max-plan` line names just these sols, and no plan in the whole mission begins on them.
+spec fn is_unused_limit(mission: Mission, named: Sols) -> Bool {
+  mission.max_plan_sols.has_range(Range { first: named.first, last: named.last })
+    and every sol in named.first..=named.last { not begins_plan(mission, sol) }
+}
+
+// Whether these are just the unused lines that end by the sol `through`, each once and in order.
+spec fn are_the_unused_limits(mission: Mission, listed: [Sols], through: PlannedSol) -> Bool {
+  (every named: Sols {
+    listed.has(named) == (named.last <= through and is_unused_limit(mission, named))
+  })
+    and every later in 0..listed.size {
+      every earlier in 0..later { listed[earlier].last < listed[later].first }
+    }
+}
+
+spec fn begin_in_order(groups: [Group]) -> Bool {
+  every later in 0..groups.size {
+    every earlier in 0..later { groups[earlier].first < groups[later].first }
+  }
+}
+
+spec fn has_each_beginning(mission: Mission, groups: [Group], through: PlannedSol) -> Bool {
+  (every group in groups {
+    if group.plan is not none { begins_plan(mission, group.first) }
+  })
+    and every sol in 1..=through {
+      if begins_plan(mission, sol) {
+        any group in groups { group.plan is not none and group.first == sol }
+      }
+    }
+}

@@ -17,7 +17,8 @@ spec fn gives<V: Plain + Equal>(varying: Varying<V>, range: Range, value: V) -> 
   every at in range.first..=range.last { varying.is_changed(at) and varying.on(at) == value }
 }
 
-// Whether the mission has each of these exceptions, and the usual values everywhere else.
+// Whether the mission has each of these exceptions, and the usual values everywhere else. Each
+// `max-plan` line has a range of its own, so that it can be listed if it's unused.
 pub spec fn has_just(mission: Mission, lines: [Line]) -> Bool {
   (every line in lines { keeps(mission, line) })
     and (every day: Int {
@@ -35,10 +36,14 @@ pub spec fn has_just(mission: Mission, lines: [Line]) -> Bool {
         any line in lines { line is :deadline_time(sols, _) and sols.has(sol) }
       }
     })
-    and every sol: Int {
+    and (every sol: Int {
       if mission.max_plan_sols.is_changed(sol) {
         any line in lines { line is :max_plan(sols, _) and sols.has(sol) }
       }
+    })
+    and every range: Range {
+      mission.max_plan_sols.has_range(range)
+        == any line in lines { line is :max_plan(sols, _) and sols == range }
     }
 }
 

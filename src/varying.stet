@@ -15,8 +15,14 @@ pub spec fn Varying.is_changed(self, at: Int) -> Bool {
   any change in @changes { change.range.has(at) }
 }
 
+// Whether just this range, and no more or less, has been given a value as one.
+pub spec fn Varying.has_range(self, range: Range) -> Bool {
+  any change in @changes { change.range == range }
+}
+
 pub fn Varying.new<V: Plain + Equal>(usual: V) -> Varying<V> {
   claim result.usual == usual and every at: Int { not result.is_changed(at) }
+  claim every range: Range { not result.has_range(range) }
 
   Varying { usual, changes: [] }
 }
@@ -31,7 +37,14 @@ pub fn Varying.is_always(self, value: V) -> Bool {
 }
 
 // Returns the ranges that have been given a value, in order. Those that touch aren't merged.
-pub fn Varying.ranges(self) -> List<Range> { @changes.map(change => change.range) }
+pub fn Varying.ranges(self) -> List<Range> {
+  claim every range: Range { result.has(range) == @has_range(range) }
+  claim every later in 0..result.size {
+    every earlier in 0..later { result[earlier].last < result[later].first }
+  }
+
+  @changes.map(change => change.range)
+}
 
 // Returns how many of the changes end before this sol or day.
 fn Varying.changes_before(self, at: Int) -> Int {
@@ -82,6 +95,12 @@ pub fn Varying.set(edit self, range: Range, value: V) {
 
   claim every at: Int {
     @on(at) == if range.has(at) { value } else { (old self).on(at) }
+  }
+
+  claim if not (old self).is_changed_in(range) {
+    every other: Range {
+      @has_range(other) == (other == range or (old self).has_range(other))
+    }
   }
 
   @split_before(range.first)
