@@ -321,8 +321,11 @@ test "mistaken options are refused" with scenarios {
         == refused("--shift: has to be a whole number of minutes, from 1m")
     }
 
-    expect solshift("--shift -1h")
-      == refused("--shift has to be a length of time, such as 250ms, 30s or 1h30m")
+    for shift in ["8", "-1h", "8h1ns"] {
+      expect solshift("--shift {shift}")
+        == refused("--shift has to be a length of time, such as 8h or 7h30m")
+    }
+
     expect solshift("--shift 20000y") == refused("--shift is longer than any calendar")
     expect solshift("--sols 0") == refused("--sols must be 1 to 4000000")
     expect run_command(
@@ -339,6 +342,14 @@ test "--help says of each option that it's required, or else what its default is
       is_required = usual.any(((name, _)) => line.starts_with("  --{name} "))
       expect line.contains(if is_required { "(required)" } else { "by default)" })
     }
+  })
+}
+
+test "--help gives the default shift in hours" with scenarios {
+  with_tool(() => {
+    expect run_command("--help").stdout
+      .lines()
+      .has("  --shift TIME          how long it takes to make a plan (8h by default)")
   })
 }
 
@@ -884,9 +895,9 @@ test "--round takes just the whole minutes that divide an hour" with scenarios {
       )
     }
 
-    for round in ["30", "-30m", "half", "''"] {
+    for round in ["30", "-30m", "half", "''", "30m1ns"] {
       expect solshift("--round {round}")
-        == refused("--round has to be a length of time, such as 250ms, 30s or 1h30m")
+        == refused("--round has to be a length of time, such as 15m, 30m or 1h")
     }
   })
 }
