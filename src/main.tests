@@ -353,6 +353,31 @@ test "--help gives the default shift in hours" with scenarios {
   })
 }
 
+// Returns the values in "such as A, B or C (…)".
+fn suggestions(message: Str) -> List<Text> {
+  listed = message.cut_text("such as ").1 else return []
+  values = listed.cut_text(" (").0.trim_suffix(" for Mars")
+  values.replace(" or ", ", ").split_text(", ").map(value => "{value}")
+}
+
+test "each value that --help or a refusal suggests is accepted by its option" with scenarios {
+  with_tool(() => {
+    var tried = Set<Text>()
+    for help in run_command("--help").stdout.lines().filter(line => line.starts_with("  --")) {
+      option = help.trim().cut(' ').0
+      refusals = [
+        "''", "nonsense", "-1", "0", "30", "0m", "90s", "45m", "20000y", "25:00", "EST",
+      ].map(mistake => solshift("{option} {mistake}").stderr)
+      for value in suggestions(help) + refusals.flat_map(refusal => suggestions(refusal)) {
+        expect solshift("{option} {value}").exit_code == 0
+        tried.add(option)
+      }
+    }
+
+    expect tried.keys() == ["--sol-length", "--start", "--hours", "--zone", "--shift", "--round"]
+  })
+}
+
 test "any option but --hours is refused if it's given twice" with scenarios {
   (name, value) = each(
     ("sol-length", "88800"),
