@@ -334,6 +334,17 @@ test "mistaken options are refused" with scenarios {
   })
 }
 
+test "a length of time may be written in any unit" with scenarios {
+  option = each("--shift", "--round")
+  with_tool(() => {
+    usually = solshift("--sols 1 {option} 30m")
+    expect usually.exit_code == 0
+    for written in ["0.5h", "+30m", "29m60s", "1800000000000ns", "'30 minutes'", "PT30M"] {
+      expect solshift("--sols 1 {option} {written}") == usually
+    }
+  })
+}
+
 test "--help says of each option that it's required, or else what its default is" with scenarios {
   with_tool(() => {
     listed = run_command("--help").stdout.lines().filter(line => line.starts_with("  --"))
