@@ -44,6 +44,17 @@ solshift --first-sol 3540002 --sols 2 --hours 00:00-24:00 --shift 20h --except l
 grep -q '^Planned together: 2-3540002$' out
 grep -q '^3540003  *sol 3540001 ' out
 
+# No max-plan line may search all the plans again. Plans begin in each of these but the last, whose
+# deadlines are cancelled. With a shift that never fits, they're all unused.
+{
+  ranges "max-plan %d-%d 2" 10000 300
+  echo "deadline 3539649-3539702 none"
+} | tr '\n' '\r' > lines
+solshift --first-sol 3550000 --sols 1 --except lines
+test "$(tail -n 1 out)" = "Unused max-plan: 3539649-3539702"
+solshift --first-sol 3550000 --sols 1 --shift 14h --except lines
+test "$(tail -n 1 out | tr ',' '\n' | grep -c .)" = 10000
+
 # Exceptions of every kind, with days off that overlap.
 {
   ranges "data %d-%d 03:00" 2500 700
