@@ -128,6 +128,16 @@ listed after the "Uncovered" line, as in `Not rounded: 5-7, 21`. That line is le
 "Data from" and the Mars times go by the shift as it's printed, and the next plan follows from that
 shift. Data arrivals, deadlines and the marks under "Data" don't change. The heading gives TIME.
 
+## Limits
+
+- Each plan takes the earlier ones as fixed, so other shifts might have covered more sols. For the same
+  reason, **rounding one shift can move later ones by many hours, or leave a sol uncovered** that has a
+  plan without `--round`.
+- `ok` means that a shift fits between a sol's data and its deadline, however old that data is, and that
+  shift doesn't wait. So if all of a conjunction's data is lost, the plan after it may be made as it begins.
+- No rest is kept between shifts, so one may start as the last ends.
+- A file's last line needs no line end, so a file that was cut short may be accepted.
+
 ## What's proved, and what's tested
 
 The proofs cover the planning. Reading the input and writing the calendar as text are only tested. For
@@ -160,17 +170,16 @@ any run that prints a calendar and exits with 0, it's proved that:
   deadline that plan has the newest data that it could. A sol is uncovered only if it can't begin a
   plan, and the last plan is full or there hasn't been one.
 
-Each plan takes the earlier ones as fixed, so other shifts might have covered more sols. For the same
-reason, **rounding one shift can move later ones by many hours, or leave a sol uncovered** that has a
-plan without `--round`.
-
 Only tested:
 
 - Reading each option's text, such as which minutes `--hours` names, and each line of exceptions.
+  That includes where a line ends, and that the three line ends give the same result.
 - Each zone's offsets from UTC, which come from IANA's database.
 - Writing the heading and the calendar as text, with its dates and the shifts' Mars times.
 - That good options and files are accepted and mistaken ones refused, which line is called bad, the
   exit codes, and that nothing crashes. The ranges of dates and sols are checked as it runs.
+- That just `EST` and `MST` are refused among IANA's zones, and that each value which a message suggests
+  is accepted.
 
 The schedule is compared with a model that goes a minute at a time. The built program's output, for 302
 missions without exceptions, 300 with them and 300 with `--round`, is read back and compared with the

@@ -85,3 +85,8 @@ are still open.
    `--data 16:00 --hours "mon-fri 07:00-20:00" --sols 669`, 16 sols are then uncovered in place of 1.
    Joining such a file to another with `cat` can also hide a line in a comment, as in
    `off 2027-01-05 # holidayoff 2027-01-04`, which leaves a shift on 4 January.
+
+## Since then
+
+The ticket "Five ways that a planner is misled" settled all eight items. Items 2, 4, 6 and 7 were
+mended, and items 1, 3, 5 and 8 are now under "Limits" in README.md.
