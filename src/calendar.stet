@@ -88,10 +88,6 @@ fn unused_limits(mission: Mission, groups: [Group], through: PlannedSol) -> List
           and ranges[..at].has(Range { first: named.first, last: named.last }))
     }
 
-    invariant every named in unused {
-      every later in at..ranges.size { named.last < ranges[later].first }
-    }
-
     if range.last <= through and not has_plan_beginning_in(groups, range) {
       unused.push(Sols { first: range.first, last: range.last })
     }

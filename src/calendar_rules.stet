@@ -100,6 +100,7 @@ spec fn begin_in_order(groups: [Group]) -> Bool {
   }
 }
 
+// Whether the groups' plans begin where the rules say, with none missing up to the sol `through`.
 spec fn has_each_beginning(mission: Mission, groups: [Group], through: PlannedSol) -> Bool {
   (every group in groups {
     if group.plan is not none { begins_plan(mission, group.first) }
