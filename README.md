@@ -1,12 +1,25 @@
 # Shifts on Mars Time
 
-`solshift` fits an Earth planning shift between each of a lander's data arrivals and its next command
-deadline. It prints a calendar in Earth and Mars time, marks the sols whose data comes too late, and
-groups the sols that have to be planned together.
+`solshift` tells the team that runs a Mars lander when to come to work.
+
+A **sol** is a day on Mars. Once each sol, the lander's data arrives on Earth, and once each sol, there's
+a deadline for sending it commands. Between the two, the staff work a **shift**, in which they study the
+data and make a **plan**: the commands for one sol, or for several in a row.
+
+The lander keeps Mars time, and a sol is about forty minutes longer than an Earth day. So the data and
+the deadlines come forty minutes later each day, and the shifts slide with them, all the way around the
+clock in about five weeks. If the staff may only work certain hours, some sols' data comes too late for
+a shift before the deadline.
+
+`solshift` fits the shifts into those hours, and prints a calendar in Earth and Mars time. It marks the
+sols whose data comes too late, groups the sols that have to be planned together, and lists the sols
+that are **uncovered**, which means that no plan holds them.
 
 ## Running it
 
-Build it with `stet release -o out/solshift`. Then:
+Build it with `stet release -o out/solshift`. This example is for a team in Los Angeles that works on
+weekdays, with a lander whose data arrives at 16:00 and whose commands are due at 09:30, in Mars time.
+It allows two sols to a plan, and shows sols 4 to 9.
 
     out/solshift --sol-length 88775.244147 --start 2027-01-04T00:00:00Z \
       --data 16:00 --deadline 09:30 --hours "mon-fri 07:00-20:00" --zone America/Los_Angeles \
@@ -36,9 +49,33 @@ Planned together: 5-6
 Uncovered: 7
 ```
 
-Friday's plan has to hold the weekend, and two sols aren't enough, so sol 7 is uncovered. On Monday
-the data comes at 13:04, too late for eight hours before 20:00. So the staff plan sol 8 from older
-data that morning, and plan sol 9 from Monday's data on Tuesday morning.
+The heading repeats what the calendar assumes. The first table has a row for each sol, and its times are
+on the staff's clock. Sol 0 is the landing, which only supplies the first data, so rows and plans begin
+at sol 1.
+
+| Column | Meaning |
+|-|-|
+| Sol begins | When it's midnight on Mars |
+| Data for it arrives | When the last data before this sol's deadline arrives. Here, that's on the sol before |
+| Commands due | This sol's deadline |
+| Data | `ok` if a shift fits between those two times, and `LATE` if none does. With [exceptions](#exceptions), it may be `NONE` for a sol with no data, or `-` for one whose deadline is cancelled |
+| Plan | The plan that holds this sol, or `UNCOVERED`. A plan is named by its sols, so `5-6` holds sols 5 and 6 |
+
+The second table has a row for each of those plans.
+
+| Column | Meaning |
+|-|-|
+| Data from | The sol of the newest data that has arrived when the shift starts |
+| Shift starts, Shift ends | When the staff make the plan, by their clock |
+| On Mars | The same shift, by the lander's clock |
+
+The last lines list the plans that hold several sols, and which of the shown sols are uncovered.
+
+In this example, Friday's plan has to hold the weekend, and two sols aren't enough, so sol 7 is
+uncovered. On Monday the data comes at 13:04, too late for eight hours before 20:00. So the staff plan
+sol 8 from older data that morning, and plan sol 9 from Monday's data on Tuesday morning.
+
+## Options
 
 | Option | Meaning | Default |
 |-|-|-|
@@ -57,13 +94,15 @@ data that morning, and plan sol 9 from Monday's data on Tuesday morning.
 name, such as `America/New_York`, `America/Denver` or `America/Phoenix`. Every other zone is accepted,
 even `GMT` and `HST`, which have no summer time either. London's staff need `Europe/London`.
 
-It exits with 0 when it has printed a calendar, even one with uncovered sols, with 2 for a mistake in
-the options or the file of exceptions, and with 1 if the calendar couldn't be written. A closed pipe
-ends it quietly with 141.
+The command exits with 0 when it has printed a calendar, even one with uncovered sols, with 2 for a
+mistake in the options or the file of exceptions, and with 1 if the calendar couldn't be written. A
+closed pipe ends it quietly with 141.
 
 ## Exceptions
 
-`--except FILE` takes days off, changed passes and long plans, a line for each, in any order:
+`--except FILE` takes days off, data arrivals and deadlines that are moved or don't happen, and long
+plans. The file has a line for each, in any order. This one ends with a solar conjunction, when the Sun
+is between Earth and Mars and no commands can be sent, so that one plan has to last for weeks.
 
 ```
 off 2027-11-25
@@ -137,40 +176,64 @@ shift. Data arrivals, deadlines and the marks under "Data" don't change. The hea
   shift doesn't wait. So if all of a conjunction's data is lost, the plan after it may be made as it begins.
 - No rest is kept between shifts, so one may start as the last ends.
 - A file's last line needs no line end, so a file that was cut short may be accepted.
+- Leap seconds aren't counted.
+- The time zones are those that were known when the program was built.
 
 ## What's proved, and what's tested
 
-The proofs cover the planning. Reading the input and writing the calendar as text are only tested. For
-any run that prints a calendar and exits with 0, it's proved that:
+The planning is proved, which means that the compiler has checked it for every input. Reading the input
+and writing the calendar as text are only tested. The proofs cover any run that prints a calendar and
+exits with 0.
 
-- The calendar is made from the options and exceptions as they were read, with none rounded or left
-  out. A sol or a date that no exception names keeps its usual times, hours and limit.
-- Each data arrival is the exact instant rounded up to a minute, and each deadline is the exact
-  instant rounded down, moved or not, however many sols have passed.
-- A plan's "Data from" is the newest data that has arrived when its shift starts. It's newer than any
-  earlier plan's.
-- No shift starts before the exact arrival of that data, or ends after the exact deadline of its plan's
-  first sol. Each has the full length, rounded or not, and no two overlap.
-- Given the plan before it, each shift is chosen as early as the rules allow. `--round` then puts it
-  off to the next round time if it isn't round and fits there. Otherwise it starts as chosen.
-- A shown plan is listed as not rounded exactly when its start isn't round, and the list is in order.
-- Every minute of a shift is in the permitted hours, and not on a day off, by the staff's clock.
-- No shift uses lost data, or is worked for a cancelled deadline.
-- Adding or removing an exception never changes the shift or the data of a plan that was due before
-  the exception's first sol or date began.
-- Each sol that was asked for has one row, and is in exactly one plan or is listed once as uncovered.
-  Its row says which. "Planned together" lists just the plans that hold several sols.
-- A sol has the same plan whichever sols are shown. Plans are shown whole, and none holds more sols
-  than its limit, which is `--max-plan` unless a `max-plan` line names its first sol.
-- A `max-plan` line is listed as unused exactly when it ends by the last sol shown and no plan, shown
-  or not, begins on its sols. Each is listed once, with just its own sols, and in order.
-- A sol is marked as cancelled, as having no data or as late exactly when the rules above say so. Any
-  other sol begins a plan made from its own data.
+### What a planner can rely on
+
+These four things are proved.
+
+- **Every shift can be worked.** Each minute of it is in the permitted hours, and not on a day off, by
+  the staff's clock. It has the full length, rounded or not, and no two shifts overlap.
+- **Every shift has its data, and meets its deadline.** None starts before the exact arrival of its
+  data, or ends after the exact deadline of its plan's first sol. None uses lost data, or is worked for
+  a cancelled deadline.
+- **No sol is forgotten.** Each sol that was asked for has one row, and is in exactly one plan or is
+  listed once as uncovered. Its row says which.
+- **Times don't drift.** Each data arrival is the exact instant rounded up to a minute, and each
+  deadline is the exact instant rounded down, moved or not, however many sols have passed.
+
+### What else is proved
+
+Sols are planned by the rules above.
+
+- A sol is marked as cancelled, as having no data or as late exactly when the rules say so. Any other
+  sol begins a plan made from its own data.
 - A sol that's late or has no data begins a plan whenever rule 2 allows one, and after a cancelled
   deadline that plan has the newest data that it could. A sol is uncovered only if it can't begin a
   plan, and the last plan is full or there hasn't been one.
+- A plan's "Data from" is the newest data that has arrived when its shift starts. It's newer than any
+  earlier plan's.
+- Given the plan before it, each shift is chosen as early as the rules allow. `--round` then puts it
+  off to the next round time if it isn't round and fits there. Otherwise it starts as chosen.
+- No plan holds more sols than its limit, which is `--max-plan` unless a `max-plan` line names its
+  first sol.
 
-Only tested:
+Options and exceptions change only what they should.
+
+- The calendar is made from the options and exceptions as they were read, with none rounded or left
+  out. A sol or a date that no exception names keeps its usual times, hours and limit.
+- A sol has the same plan whichever sols are shown. A plan is shown whole, even if it reaches outside
+  them.
+- Adding or removing an exception never changes the shift or the data of a plan that was due before
+  the exception's first sol or date began.
+
+The lists at the end are exact.
+
+- "Planned together" lists just the shown plans that hold several sols.
+- A shown plan is listed as not rounded exactly when its start isn't round, and the list is in order.
+- A `max-plan` line is listed as unused exactly when it ends by the last sol shown and no plan, shown
+  or not, begins on its sols. Each is listed once, with just its own sols, and in order.
+
+### What's only tested
+
+These jobs have tests, but no proofs:
 
 - Reading each option's text, such as which minutes `--hours` names, and each line of exceptions.
   That includes where a line ends, and that the three line ends give the same result.
@@ -185,5 +248,3 @@ The schedule is compared with a model that goes a minute at a time. The built pr
 missions without exceptions, 300 with them and 300 with `--round`, is read back and compared with the
 rules above, worked with Python's exact fractions and time zones. Earth times are read back around each
 zone's clock changes from 1800 to 2039, to check that none could be taken for another.
-
-Leap seconds aren't counted. The time zones are those that were known when the program was built.
