@@ -11,6 +11,11 @@ const usual: List<(Text, Text)> = [
   ("hours", "07:00-20:00"),
 ]
 
+const weekdays = "--hours 'mon-fri 07:00-20:00'"
+const weekdays_in_la = "{weekdays} --zone America/Los_Angeles"
+
+fn with_tool(scene: fn()) { scenarios.run(main, autostart: false, scene) }
+
 // Runs the command with these options, and with the usual ones that they don't replace.
 fn solshift(options: Str) -> CommandResult {
   others = usual
@@ -19,17 +24,33 @@ fn solshift(options: Str) -> CommandResult {
   run_command("{others.join(" ")} {options}")
 }
 
-fn with_tool(scene: fn()) { scenarios.run(main, autostart: false, scene) }
+// Runs it with a file of these exceptions too.
+fn with_exceptions(lines: Str, options: Str = "") -> CommandResult {
+  write_file("except.txt", lines)
+  solshift("--except except.txt {options}")
+}
+
+// Returns the heading and all that's printed below it. The run has to have succeeded.
+fn halves(result: CommandResult) -> (Text, Text) {
+  expect result.exit_code == 0 and result.stderr == ""
+  (above, below) = result.stdout.cut_text("\n\n")
+  (above, below else panic("there's no heading"))
+}
+
+fn heading_of(result: CommandResult) -> Text { halves(result).0 }
+fn calendar_of(result: CommandResult) -> Text { halves(result).1 }
 
 fn refused(message: Str) -> CommandResult {
   CommandResult { exit_code: 2, stderr: "solshift: {message} (see --help)\n" }
 }
 
+fn bad_line(message: Str) -> CommandResult {
+  CommandResult { exit_code: 2, stderr: "solshift: --except, {message}\n" }
+}
+
 test "a calendar with a weekend and late data" with scenarios {
   with_tool(() => {
-    result = solshift(
-      "--hours 'mon-fri 07:00-20:00' --zone America/Los_Angeles --max-plan 2 --first-sol 4 --sols 6"
-    )
+    result = solshift("{weekdays_in_la} --max-plan 2 --first-sol 4 --sols 6")
     expect result == CommandResult {
       stdout: """
         Sol 0 begins at 2027-01-04T00:00:00Z, and a sol lasts 88775.244147 seconds.
@@ -59,17 +80,10 @@ test "a calendar with a weekend and late data" with scenarios {
   })
 }
 
-// Returns all that's printed below the heading.
-fn calendar_for(options: Str) -> Text {
-  result = solshift(options)
-  expect result.exit_code == 0 and result.stderr == ""
-  result.stdout.cut_text("\n\n").1 else panic("there's no heading")
-}
-
 test "Friday's shift plans the weekend from data that came before Thursday's plan was due"
     with scenarios {
   with_tool(() => {
-    expect calendar_for("--hours 'mon-fri 07:00-20:00' --first-sol 4 --sols 6") == """
+    expect calendar_of(solshift("{weekdays} --first-sol 4 --sols 6")) == """
       Sol  Sol begins                Data for it arrives       Commands due              Data  Plan
         4  Fri 2027-01-08 02:38 UTC  Thu 2027-01-07 18:26 UTC  Fri 2027-01-08 12:24 UTC  LATE  4
         5  Sat 2027-01-09 03:17 UTC  Fri 2027-01-08 19:05 UTC  Sat 2027-01-09 13:03 UTC  LATE  5-7
@@ -93,7 +107,8 @@ test "Friday's shift plans the weekend from data that came before Thursday's pla
 
 test "in a run of late sols, all but the first get a plan of their own" with scenarios {
   with_tool(() => {
-    expect calendar_for("--zone America/Los_Angeles --max-plan 1 --first-sol 6 --sols 10") == """
+    options = "--zone America/Los_Angeles --max-plan 1 --first-sol 6 --sols 10"
+    expect calendar_of(solshift(options)) == """
       Sol  Sol begins                Data for it arrives       Commands due              Data  Plan
         6  Sat 2027-01-09 19:57 PST  Sat 2027-01-09 11:45 PST  Sun 2027-01-10 05:43 PST  ok    6
         7  Sun 2027-01-10 20:37 PST  Sun 2027-01-10 12:24 PST  Mon 2027-01-11 06:22 PST  LATE  UNCOVERED
@@ -127,28 +142,29 @@ test "in a run of late sols, all but the first get a plan of their own" with sce
 test "a shift starts as the last one ends, if newer data came during it" with scenarios {
   with_tool(() => {
     times = "--sol-length 86400 --data 12:00 --deadline 13:00"
-    expect calendar_for("{times} --hours 'mon 06:00-22:00' --max-plan 1 --first-sol 7 --sols 3")
-      == """
-        Sol  Sol begins                Data for it arrives       Commands due              Data  Plan
-          7  Mon 2027-01-11 00:00 UTC  Mon 2027-01-11 12:00 UTC  Mon 2027-01-11 13:00 UTC  LATE  UNCOVERED
-          8  Tue 2027-01-12 00:00 UTC  Tue 2027-01-12 12:00 UTC  Tue 2027-01-12 13:00 UTC  LATE  8
-          9  Wed 2027-01-13 00:00 UTC  Wed 2027-01-13 12:00 UTC  Wed 2027-01-13 13:00 UTC  LATE  9
+    options = "{times} --hours 'mon 06:00-22:00' --max-plan 1 --first-sol 7 --sols 3"
+    expect calendar_of(solshift(options)) == """
+      Sol  Sol begins                Data for it arrives       Commands due              Data  Plan
+        7  Mon 2027-01-11 00:00 UTC  Mon 2027-01-11 12:00 UTC  Mon 2027-01-11 13:00 UTC  LATE  UNCOVERED
+        8  Tue 2027-01-12 00:00 UTC  Tue 2027-01-12 12:00 UTC  Tue 2027-01-12 13:00 UTC  LATE  8
+        9  Wed 2027-01-13 00:00 UTC  Wed 2027-01-13 12:00 UTC  Wed 2027-01-13 13:00 UTC  LATE  9
 
-        Plan  Data from  Shift starts              Shift ends                On Mars
-        8     sol 6      Mon 2027-01-11 06:00 UTC  Mon 2027-01-11 14:00 UTC  sol 7 06:00 to sol 7 14:00
-        9     sol 7      Mon 2027-01-11 14:00 UTC  Mon 2027-01-11 22:00 UTC  sol 7 14:00 to sol 7 22:00
+      Plan  Data from  Shift starts              Shift ends                On Mars
+      8     sol 6      Mon 2027-01-11 06:00 UTC  Mon 2027-01-11 14:00 UTC  sol 7 06:00 to sol 7 14:00
+      9     sol 7      Mon 2027-01-11 14:00 UTC  Mon 2027-01-11 22:00 UTC  sol 7 14:00 to sol 7 22:00
 
-        Planned together: none
-        Uncovered: 7
+      Planned together: none
+      Uncovered: 7
 
-        """
+      """
   })
 }
 
 test "shifts that are longer than a sol fall behind, until a deadline is missed" with scenarios {
   with_tool(() => {
     times = "--sol-length 86400 --data 12:00 --deadline 13:00"
-    expect calendar_for("{times} --hours 00:00-24:00 --shift 1800m --max-plan 1 --sols 7") == """
+    options = "{times} --hours 00:00-24:00 --shift 1800m --max-plan 1 --sols 7"
+    expect calendar_of(solshift(options)) == """
       Sol  Sol begins                Data for it arrives       Commands due              Data  Plan
         1  Tue 2027-01-05 00:00 UTC  Tue 2027-01-05 12:00 UTC  Tue 2027-01-05 13:00 UTC  LATE  UNCOVERED
         2  Wed 2027-01-06 00:00 UTC  Wed 2027-01-06 12:00 UTC  Wed 2027-01-06 13:00 UTC  LATE  2
@@ -175,7 +191,7 @@ test "shifts that are longer than a sol fall behind, until a deadline is missed"
 test "a late sol's shift doesn't wait for newer data" with scenarios {
   with_tool(() => {
     times = "--data 14:00 --deadline 20:00"
-    expect calendar_for("{times} --hours 'mon-fri 07:00-20:00' --first-sol 26 --sols 5") == """
+    expect calendar_of(solshift("{times} {weekdays} --first-sol 26 --sols 5")) == """
       Sol  Sol begins                Data for it arrives       Commands due              Data  Plan
        26  Sat 2027-01-30 17:09 UTC  Sun 2027-01-31 07:33 UTC  Sun 2027-01-31 13:42 UTC  LATE  25-27
        27  Sun 2027-01-31 17:48 UTC  Mon 2027-02-01 08:12 UTC  Mon 2027-02-01 14:21 UTC  LATE  25-27
@@ -199,7 +215,7 @@ test "a late sol's shift doesn't wait for newer data" with scenarios {
 test "data isn't used twice, even to save a sol from being uncovered" with scenarios {
   with_tool(() => {
     staff = "--hours 'mon-fri 08:00-20:00' --zone America/Los_Angeles"
-    expect calendar_for("--data 16:30 {staff} --first-sol 112 --sols 6") == """
+    expect calendar_of(solshift("--data 16:30 {staff} --first-sol 112 --sols 6")) == """
       Sol  Sol begins                Data for it arrives       Commands due              Data  Plan
       112  Wed 2027-04-28 18:53 PDT  Wed 2027-04-28 11:12 PDT  Thu 2027-04-29 04:39 PDT  ok    112
       113  Thu 2027-04-29 19:33 PDT  Thu 2027-04-29 11:52 PDT  Fri 2027-04-30 05:19 PDT  ok    113-115
@@ -222,8 +238,8 @@ test "data isn't used twice, even to save a sol from being uncovered" with scena
 
 test "with daily hours and a sol to a plan, 19 of the first 669 sols are uncovered" with scenarios {
   with_tool(() => {
-    expect calendar_for("--zone America/Los_Angeles --max-plan 1 --sols 669").count("UNCOVERED")
-      == 19
+    printed = calendar_of(solshift("--zone America/Los_Angeles --max-plan 1 --sols 669"))
+    expect printed.count("UNCOVERED") == 19
   })
 }
 
@@ -270,6 +286,49 @@ test "several --hours add up" with scenarios {
     expect solshift("--hours 16:00-22:00 --sols 1").stdout.ends_with("Uncovered: 1\n")
     expect solshift("--hours 16:00-22:00 --hours 22:00-02:00 --sols 1").stdout
       .ends_with("Uncovered: none\n")
+  })
+}
+
+const usual_heading = """
+  Sol 0 begins at 2027-01-04T00:00:00Z, and a sol lasts 88775.244147 seconds.
+  On Mars, data arrives at 16:00, for commands that are due at the next 09:30.
+  On Earth (UTC), a shift takes 8h00m within 07:00-20:00.
+  A plan holds at most 3 sols.
+  """
+
+test "each option changes just its own part of the heading" with scenarios {
+  (option, usually, instead) = each(
+    ("--sol-length 86400", "88775.244147", "86400"),
+    ("--data 12:25", "16:00", "12:25"),
+    ("--deadline 13:00", "09:30", "13:00"),
+    ("--zone Asia/Kolkata", "UTC", "Asia/Kolkata"),
+    ("--shift 370m", "8h00m", "6h10m"),
+    ("--shift 1790m", "8h00m", "29h50m"),
+    ("--hours 00:00-24:00", "07:00-20:00", "00:00-24:00"),
+    ("--hours 'mon 06:05-22:00'", "07:00-20:00", "mon 06:05-22:00"),
+    ("--max-plan 1", "3 sols", "1 sol"),
+  )
+  with_tool(() => {
+    expect heading_of(solshift(option)) == usual_heading.replace(usually, instead)
+  })
+}
+
+test "the heading ends with any rounding, and then any file of exceptions" with scenarios {
+  (step, minutes) = each(
+    ("1m", "1 minute"),
+    ("15m", "15 minutes"),
+    ("30m", "30 minutes"),
+    ("60m", "60 minutes"),
+    ("1h", "60 minutes"),
+  )
+  with_tool(() => {
+    lines = "off 2027-01-05\ndata 3 16:40\n"
+    rounding = "Starts are rounded up to {minutes}."
+    source = "Exceptions come from except.txt."
+    expect heading_of(solshift("--round {step}")) == "{usual_heading}\n{rounding}"
+    expect heading_of(with_exceptions(lines)) == "{usual_heading}\n{source}"
+    expect heading_of(with_exceptions(lines, "--round {step}"))
+      == "{usual_heading}\n{rounding}\n{source}"
   })
 }
 
@@ -459,20 +518,15 @@ test "extreme options give a calendar or a refusal, and never a crash" with scen
   })
 }
 
-test "no shift is worked at Thanksgiving, and the heading names the file" with scenarios {
+test "no shift is worked at Thanksgiving" with scenarios {
   with_tool(() => {
-    write_file(
-      "except.txt",
-      "# Thanksgiving\noff 2027-11-25..2027-11-26\noff 2027-11-26  # given twice, which is harmless\n",
-    )
-    options = "--hours 'mon-fri 07:00-20:00' --zone America/Los_Angeles --first-sol 313"
-    expect solshift("{options} --sols 10 --except except.txt").stdout == """
-      Sol 0 begins at 2027-01-04T00:00:00Z, and a sol lasts 88775.244147 seconds.
-      On Mars, data arrives at 16:00, for commands that are due at the next 09:30.
-      On Earth (America/Los_Angeles), a shift takes 8h00m within mon-fri 07:00-20:00.
-      A plan holds at most 3 sols.
-      Exceptions come from except.txt.
+    lines = """
+      # Thanksgiving
+      off 2027-11-25..2027-11-26
+      off 2027-11-26  # given twice, which is harmless
 
+      """
+    expect calendar_of(with_exceptions(lines, "{weekdays_in_la} --first-sol 313 --sols 10")) == """
       Sol  Sol begins                Data for it arrives       Commands due              Data  Plan
       313  Sun 2027-11-21 06:30 PST  Sat 2027-11-20 22:18 PST  Sun 2027-11-21 16:16 PST  LATE  312-313
       314  Mon 2027-11-22 07:10 PST  Sun 2027-11-21 22:58 PST  Mon 2027-11-22 16:56 PST  ok    314
@@ -502,11 +556,10 @@ test "no shift is worked at Thanksgiving, and the heading names the file" with s
 
 test "a day off cuts the night hours at midnight, as the clocks go forward" with scenarios {
   with_tool(() => {
-    write_file("except.txt", "off 2027-03-14\n")
-    options = "--sol-length 86400 --start 2027-03-11T08:00:00Z --data 20:00 --deadline 09:00 --hours 20:00-08:00"
-    expect calendar_for(
-      "{options} --zone America/Los_Angeles --shift 360m --max-plan 1 --sols 5 --except except.txt"
-    ) == """
+    lines = "off 2027-03-14\n"
+    times = "--sol-length 86400 --start 2027-03-11T08:00:00Z --data 20:00 --deadline 09:00"
+    staff = "--hours 20:00-08:00 --zone America/Los_Angeles --shift 360m"
+    expect calendar_of(with_exceptions(lines, "{times} {staff} --max-plan 1 --sols 5")) == """
       Sol  Sol begins                Data for it arrives       Commands due              Data  Plan
         1  Fri 2027-03-12 00:00 PST  Thu 2027-03-11 20:00 PST  Fri 2027-03-12 09:00 PST  ok    1
         2  Sat 2027-03-13 00:00 PST  Fri 2027-03-12 20:00 PST  Sat 2027-03-13 09:00 PST  ok    2
@@ -536,15 +589,6 @@ test "an empty file only adds to the heading, which has its name as it was given
   })
 }
 
-fn with_exceptions(lines: Str, options: Str = "") -> CommandResult {
-  write_file("except.txt", lines)
-  solshift("--except except.txt {options}")
-}
-
-fn bad_line(message: Str) -> CommandResult {
-  CommandResult { exit_code: 2, stderr: "solshift: --except, {message}\n" }
-}
-
 test "a file that can't be read, or has an impossible date, is refused" with scenarios {
   with_tool(() => {
     expect solshift("--except missing.txt") == CommandResult {
@@ -552,7 +596,7 @@ test "a file that can't be read, or has an impossible date, is refused" with sce
       stderr: "solshift: --except can't be read: \"missing.txt\": no such file or folder\n",
     }
 
-    expect with_exceptions("off 2028-02-29\noff 2027-02-29\n", "--hours 'mon-fri 07:00-20:00'")
+    expect with_exceptions("off 2028-02-29\noff 2027-02-29\n", weekdays)
       == bad_line("line 2: a date has to be a real one, written as 2027-11-25")
   })
 }
@@ -577,9 +621,8 @@ test "a plan that could reach past the last date is refused, unless it begins af
 
 test "a lost pass, a later pass and a later deadline" with scenarios {
   with_tool(() => {
-    write_file("except.txt", "data 2 none\r\ndata 3 19:00\r\ndeadline\t5\t12:00:30\r\n")
-    options = "--hours 'mon-fri 07:00-20:00' --zone America/Los_Angeles"
-    expect calendar_for("{options} --sols 6 --except except.txt") == """
+    lines = "data 2 none\r\ndata 3 19:00\r\ndeadline\t5\t12:00:30\r\n"
+    expect calendar_of(with_exceptions(lines, "{weekdays_in_la} --sols 6")) == """
       Sol  Sol begins                Data for it arrives       Commands due              Data  Plan
         1  Mon 2027-01-04 16:39 PST  Mon 2027-01-04 08:27 PST  Tue 2027-01-05 02:25 PST  ok    1
         2  Tue 2027-01-05 17:19 PST  Tue 2027-01-05 09:06 PST  Wed 2027-01-06 03:04 PST  ok    2-4
@@ -602,9 +645,9 @@ test "a lost pass, a later pass and a later deadline" with scenarios {
 
 test "a pass that's moved before a deadline leaves the next sol with no data" with scenarios {
   with_tool(() => {
-    write_file("except.txt", "data 0 none\ndata 3 01:00\ndata 4 23:00\ndeadline 5 06:00\n")
+    lines = "data 0 none\ndata 3 01:00\ndata 4 23:00\ndeadline 5 06:00\n"
     options = "--sol-length 86400 --hours 00:00-24:00 --max-plan 2"
-    expect calendar_for("{options} --sols 6 --except except.txt") == """
+    expect calendar_of(with_exceptions(lines, "{options} --sols 6")) == """
       Sol  Sol begins                Data for it arrives       Commands due              Data  Plan
         1  Tue 2027-01-05 00:00 UTC  none                      Tue 2027-01-05 09:30 UTC  NONE  UNCOVERED
         2  Wed 2027-01-06 00:00 UTC  Tue 2027-01-05 16:00 UTC  Wed 2027-01-06 09:30 UTC  ok    2
@@ -636,12 +679,8 @@ test "data that's moved past the last deadline, and past the last date, isn't wa
 
 test "one long plan holds a solar conjunction" with scenarios {
   with_tool(() => {
-    write_file(
-      "conjunction.txt",
-      "deadline 424-437 none  # solar conjunction\ndata 428-433 none\n\nmax-plan 421-423 18\n",
-    )
-    options = "--hours 'mon-fri 07:00-20:00' --zone America/Los_Angeles --first-sol 422"
-    expect calendar_for("{options} --sols 19 --except conjunction.txt") == """
+    lines = "deadline 424-437 none  # solar conjunction\ndata 428-433 none\n\nmax-plan 421-423 18\n"
+    expect calendar_of(with_exceptions(lines, "{weekdays_in_la} --first-sol 422 --sols 19")) == """
       Sol  Sol begins                Data for it arrives       Commands due              Data  Plan
       422  Sun 2028-03-12 07:25 PDT  Sat 2028-03-11 22:13 PST  Sun 2028-03-12 17:11 PDT  LATE  421-422
       423  Mon 2028-03-13 08:05 PDT  Sun 2028-03-12 23:53 PDT  Mon 2028-03-13 17:51 PDT  ok    423-437
@@ -688,7 +727,7 @@ test "the message names the first bad line, counting blank lines and comments" w
       data 9-7 none
 
       """
-    expect with_exceptions(lines, "--hours 'mon-fri 07:00-20:00'")
+    expect with_exceptions(lines, weekdays)
       == bad_line("line 5: it names a sol that an earlier line of its kind named")
   })
 }
@@ -703,9 +742,9 @@ test "with no data, no deadlines or no working days at all, every sol is uncover
 
 test "a late sol after a conjunction waits for the newest data that it can use" with scenarios {
   with_tool(() => {
-    write_file("except.txt", "deadline 3-6 none\nmax-plan 2 4\ndata 7 none")
+    lines = "deadline 3-6 none\nmax-plan 2 4\ndata 7 none"
     options = "--sol-length 86400 --hours 08:00-17:00"
-    expect calendar_for("{options} --sols 9 --except except.txt") == """
+    expect calendar_of(with_exceptions(lines, "{options} --sols 9")) == """
       Sol  Sol begins                Data for it arrives       Commands due              Data  Plan
         1  Tue 2027-01-05 00:00 UTC  Mon 2027-01-04 16:00 UTC  Tue 2027-01-05 09:30 UTC  LATE  UNCOVERED
         2  Wed 2027-01-06 00:00 UTC  Tue 2027-01-05 16:00 UTC  Wed 2027-01-06 09:30 UTC  LATE  2-5
@@ -729,67 +768,51 @@ test "a late sol after a conjunction waits for the newest data that it can use" 
   })
 }
 
-test "starts are rounded up, and the heading says so" with scenarios {
+test "starts are rounded up" with scenarios {
   with_tool(() => {
-    options = "--hours 'mon-fri 07:00-20:00' --zone America/Los_Angeles"
-    expect solshift("{options} --max-plan 2 --first-sol 4 --sols 6 --round 30m") == CommandResult {
-      stdout: """
-        Sol 0 begins at 2027-01-04T00:00:00Z, and a sol lasts 88775.244147 seconds.
-        On Mars, data arrives at 16:00, for commands that are due at the next 09:30.
-        On Earth (America/Los_Angeles), a shift takes 8h00m within mon-fri 07:00-20:00.
-        A plan holds at most 2 sols.
-        Starts are rounded up to 30 minutes.
+    options = "{weekdays_in_la} --max-plan 2 --first-sol 4 --sols 6 --round 30m"
+    expect calendar_of(solshift(options)) == """
+      Sol  Sol begins                Data for it arrives       Commands due              Data  Plan
+        4  Thu 2027-01-07 18:38 PST  Thu 2027-01-07 10:26 PST  Fri 2027-01-08 04:24 PST  ok    4
+        5  Fri 2027-01-08 19:17 PST  Fri 2027-01-08 11:05 PST  Sat 2027-01-09 05:03 PST  ok    5-6
+        6  Sat 2027-01-09 19:57 PST  Sat 2027-01-09 11:45 PST  Sun 2027-01-10 05:43 PST  LATE  5-6
+        7  Sun 2027-01-10 20:37 PST  Sun 2027-01-10 12:24 PST  Mon 2027-01-11 06:22 PST  LATE  UNCOVERED
+        8  Mon 2027-01-11 21:16 PST  Mon 2027-01-11 13:04 PST  Tue 2027-01-12 07:02 PST  LATE  8
+        9  Tue 2027-01-12 21:56 PST  Tue 2027-01-12 13:44 PST  Wed 2027-01-13 07:41 PST  LATE  9
 
-        Sol  Sol begins                Data for it arrives       Commands due              Data  Plan
-          4  Thu 2027-01-07 18:38 PST  Thu 2027-01-07 10:26 PST  Fri 2027-01-08 04:24 PST  ok    4
-          5  Fri 2027-01-08 19:17 PST  Fri 2027-01-08 11:05 PST  Sat 2027-01-09 05:03 PST  ok    5-6
-          6  Sat 2027-01-09 19:57 PST  Sat 2027-01-09 11:45 PST  Sun 2027-01-10 05:43 PST  LATE  5-6
-          7  Sun 2027-01-10 20:37 PST  Sun 2027-01-10 12:24 PST  Mon 2027-01-11 06:22 PST  LATE  UNCOVERED
-          8  Mon 2027-01-11 21:16 PST  Mon 2027-01-11 13:04 PST  Tue 2027-01-12 07:02 PST  LATE  8
-          9  Tue 2027-01-12 21:56 PST  Tue 2027-01-12 13:44 PST  Wed 2027-01-13 07:41 PST  LATE  9
+      Plan  Data from  Shift starts              Shift ends                On Mars
+      4     sol 3      Thu 2027-01-07 10:30 PST  Thu 2027-01-07 18:30 PST  sol 3 16:04 to sol 3 23:51
+      5-6   sol 4      Fri 2027-01-08 11:30 PST  Fri 2027-01-08 19:30 PST  sol 4 16:24 to sol 5 00:11
+      8     sol 6      Mon 2027-01-11 07:00 PST  Mon 2027-01-11 15:00 PST  sol 7 10:06 to sol 7 17:53
+      9     sol 7      Tue 2027-01-12 07:00 PST  Tue 2027-01-12 15:00 PST  sol 8 09:27 to sol 8 17:14
 
-        Plan  Data from  Shift starts              Shift ends                On Mars
-        4     sol 3      Thu 2027-01-07 10:30 PST  Thu 2027-01-07 18:30 PST  sol 3 16:04 to sol 3 23:51
-        5-6   sol 4      Fri 2027-01-08 11:30 PST  Fri 2027-01-08 19:30 PST  sol 4 16:24 to sol 5 00:11
-        8     sol 6      Mon 2027-01-11 07:00 PST  Mon 2027-01-11 15:00 PST  sol 7 10:06 to sol 7 17:53
-        9     sol 7      Tue 2027-01-12 07:00 PST  Tue 2027-01-12 15:00 PST  sol 8 09:27 to sol 8 17:14
+      Planned together: 5-6
+      Uncovered: 7
 
-        Planned together: 5-6
-        Uncovered: 7
-
-        """,
-    }
+      """
   })
 }
 
 test "starts are rounded by the staff's clock" with scenarios {
   with_tool(() => {
     options = "--hours 00:00-24:00 --zone Asia/Kolkata"
-    expect solshift("{options} --sols 4 --round 1h") == CommandResult {
-      stdout: """
-        Sol 0 begins at 2027-01-04T00:00:00Z, and a sol lasts 88775.244147 seconds.
-        On Mars, data arrives at 16:00, for commands that are due at the next 09:30.
-        On Earth (Asia/Kolkata), a shift takes 8h00m within 00:00-24:00.
-        A plan holds at most 3 sols.
-        Starts are rounded up to 60 minutes.
+    expect calendar_of(solshift("{options} --sols 4 --round 1h")) == """
+      Sol  Sol begins                Data for it arrives       Commands due              Data  Plan
+        1  Tue 2027-01-05 06:09 IST  Mon 2027-01-04 21:57 IST  Tue 2027-01-05 15:55 IST  ok    1
+        2  Wed 2027-01-06 06:49 IST  Tue 2027-01-05 22:36 IST  Wed 2027-01-06 16:34 IST  ok    2
+        3  Thu 2027-01-07 07:28 IST  Wed 2027-01-06 23:16 IST  Thu 2027-01-07 17:14 IST  ok    3
+        4  Fri 2027-01-08 08:08 IST  Thu 2027-01-07 23:56 IST  Fri 2027-01-08 17:54 IST  ok    4
 
-        Sol  Sol begins                Data for it arrives       Commands due              Data  Plan
-          1  Tue 2027-01-05 06:09 IST  Mon 2027-01-04 21:57 IST  Tue 2027-01-05 15:55 IST  ok    1
-          2  Wed 2027-01-06 06:49 IST  Tue 2027-01-05 22:36 IST  Wed 2027-01-06 16:34 IST  ok    2
-          3  Thu 2027-01-07 07:28 IST  Wed 2027-01-06 23:16 IST  Thu 2027-01-07 17:14 IST  ok    3
-          4  Fri 2027-01-08 08:08 IST  Thu 2027-01-07 23:56 IST  Fri 2027-01-08 17:54 IST  ok    4
+      Plan  Data from  Shift starts              Shift ends                On Mars
+      1     sol 0      Mon 2027-01-04 22:00 IST  Tue 2027-01-05 06:00 IST  sol 0 16:03 to sol 0 23:50
+      2     sol 1      Tue 2027-01-05 23:00 IST  Wed 2027-01-06 07:00 IST  sol 1 16:23 to sol 2 00:10
+      3     sol 2      Thu 2027-01-07 00:00 IST  Thu 2027-01-07 08:00 IST  sol 2 16:43 to sol 3 00:30
+      4     sol 3      Fri 2027-01-08 00:00 IST  Fri 2027-01-08 08:00 IST  sol 3 16:04 to sol 3 23:51
 
-        Plan  Data from  Shift starts              Shift ends                On Mars
-        1     sol 0      Mon 2027-01-04 22:00 IST  Tue 2027-01-05 06:00 IST  sol 0 16:03 to sol 0 23:50
-        2     sol 1      Tue 2027-01-05 23:00 IST  Wed 2027-01-06 07:00 IST  sol 1 16:23 to sol 2 00:10
-        3     sol 2      Thu 2027-01-07 00:00 IST  Thu 2027-01-07 08:00 IST  sol 2 16:43 to sol 3 00:30
-        4     sol 3      Fri 2027-01-08 00:00 IST  Fri 2027-01-08 08:00 IST  sol 3 16:04 to sol 3 23:51
+      Planned together: none
+      Uncovered: none
 
-        Planned together: none
-        Uncovered: none
-
-        """,
-    }
+      """
   })
 }
 
@@ -797,124 +820,89 @@ test "a shift that's rounded past an arrival has its data" with scenarios {
   with_tool(() => {
     options =
       "--sol-length 86400 --data 12:00 --deadline 13:00 --hours 'mon 06:05-22:00' --shift 370m"
-    expect solshift("{options} --max-plan 1 --first-sol 7 --sols 3 --round 15m") == CommandResult {
-      stdout: """
-        Sol 0 begins at 2027-01-04T00:00:00Z, and a sol lasts 86400 seconds.
-        On Mars, data arrives at 12:00, for commands that are due at the next 13:00.
-        On Earth (UTC), a shift takes 6h10m within mon 06:05-22:00.
-        A plan holds at most 1 sol.
-        Starts are rounded up to 15 minutes.
+    expect calendar_of(solshift("{options} --max-plan 1 --first-sol 7 --sols 3 --round 15m")) == """
+      Sol  Sol begins                Data for it arrives       Commands due              Data  Plan
+        7  Mon 2027-01-11 00:00 UTC  Mon 2027-01-11 12:00 UTC  Mon 2027-01-11 13:00 UTC  LATE  7
+        8  Tue 2027-01-12 00:00 UTC  Tue 2027-01-12 12:00 UTC  Tue 2027-01-12 13:00 UTC  LATE  8
+        9  Wed 2027-01-13 00:00 UTC  Wed 2027-01-13 12:00 UTC  Wed 2027-01-13 13:00 UTC  LATE  UNCOVERED
 
-        Sol  Sol begins                Data for it arrives       Commands due              Data  Plan
-          7  Mon 2027-01-11 00:00 UTC  Mon 2027-01-11 12:00 UTC  Mon 2027-01-11 13:00 UTC  LATE  7
-          8  Tue 2027-01-12 00:00 UTC  Tue 2027-01-12 12:00 UTC  Tue 2027-01-12 13:00 UTC  LATE  8
-          9  Wed 2027-01-13 00:00 UTC  Wed 2027-01-13 12:00 UTC  Wed 2027-01-13 13:00 UTC  LATE  UNCOVERED
+      Plan  Data from  Shift starts              Shift ends                On Mars
+      7     sol 6      Mon 2027-01-11 06:15 UTC  Mon 2027-01-11 12:25 UTC  sol 7 06:15 to sol 7 12:25
+      8     sol 7      Mon 2027-01-11 12:30 UTC  Mon 2027-01-11 18:40 UTC  sol 7 12:30 to sol 7 18:40
 
-        Plan  Data from  Shift starts              Shift ends                On Mars
-        7     sol 6      Mon 2027-01-11 06:15 UTC  Mon 2027-01-11 12:25 UTC  sol 7 06:15 to sol 7 12:25
-        8     sol 7      Mon 2027-01-11 12:30 UTC  Mon 2027-01-11 18:40 UTC  sol 7 12:30 to sol 7 18:40
+      Planned together: none
+      Uncovered: 9
 
-        Planned together: none
-        Uncovered: 9
-
-        """,
-    }
+      """
   })
 }
 
 test "each plan follows from the last rounded shift" with scenarios {
   with_tool(() => {
     options = "--sol-length 86400 --data 12:25 --deadline 13:00 --hours 00:00-24:00 --shift 1790m"
-    expect solshift("{options} --max-plan 1 --sols 7 --round 30m") == CommandResult {
-      stdout: """
-        Sol 0 begins at 2027-01-04T00:00:00Z, and a sol lasts 86400 seconds.
-        On Mars, data arrives at 12:25, for commands that are due at the next 13:00.
-        On Earth (UTC), a shift takes 29h50m within 00:00-24:00.
-        A plan holds at most 1 sol.
-        Starts are rounded up to 30 minutes.
+    expect calendar_of(solshift("{options} --max-plan 1 --sols 7 --round 30m")) == """
+      Sol  Sol begins                Data for it arrives       Commands due              Data  Plan
+        1  Tue 2027-01-05 00:00 UTC  Tue 2027-01-05 12:25 UTC  Tue 2027-01-05 13:00 UTC  LATE  UNCOVERED
+        2  Wed 2027-01-06 00:00 UTC  Wed 2027-01-06 12:25 UTC  Wed 2027-01-06 13:00 UTC  LATE  2
+        3  Thu 2027-01-07 00:00 UTC  Thu 2027-01-07 12:25 UTC  Thu 2027-01-07 13:00 UTC  LATE  3
+        4  Fri 2027-01-08 00:00 UTC  Fri 2027-01-08 12:25 UTC  Fri 2027-01-08 13:00 UTC  LATE  4
+        5  Sat 2027-01-09 00:00 UTC  Sat 2027-01-09 12:25 UTC  Sat 2027-01-09 13:00 UTC  LATE  5
+        6  Sun 2027-01-10 00:00 UTC  Sun 2027-01-10 12:25 UTC  Sun 2027-01-10 13:00 UTC  LATE  UNCOVERED
+        7  Mon 2027-01-11 00:00 UTC  Mon 2027-01-11 12:25 UTC  Mon 2027-01-11 13:00 UTC  LATE  7
 
-        Sol  Sol begins                Data for it arrives       Commands due              Data  Plan
-          1  Tue 2027-01-05 00:00 UTC  Tue 2027-01-05 12:25 UTC  Tue 2027-01-05 13:00 UTC  LATE  UNCOVERED
-          2  Wed 2027-01-06 00:00 UTC  Wed 2027-01-06 12:25 UTC  Wed 2027-01-06 13:00 UTC  LATE  2
-          3  Thu 2027-01-07 00:00 UTC  Thu 2027-01-07 12:25 UTC  Thu 2027-01-07 13:00 UTC  LATE  3
-          4  Fri 2027-01-08 00:00 UTC  Fri 2027-01-08 12:25 UTC  Fri 2027-01-08 13:00 UTC  LATE  4
-          5  Sat 2027-01-09 00:00 UTC  Sat 2027-01-09 12:25 UTC  Sat 2027-01-09 13:00 UTC  LATE  5
-          6  Sun 2027-01-10 00:00 UTC  Sun 2027-01-10 12:25 UTC  Sun 2027-01-10 13:00 UTC  LATE  UNCOVERED
-          7  Mon 2027-01-11 00:00 UTC  Mon 2027-01-11 12:25 UTC  Mon 2027-01-11 13:00 UTC  LATE  7
+      Plan  Data from  Shift starts              Shift ends                On Mars
+      2     sol 0      Mon 2027-01-04 12:30 UTC  Tue 2027-01-05 18:20 UTC  sol 0 12:30 to sol 1 18:20
+      3     sol 1      Tue 2027-01-05 18:30 UTC  Thu 2027-01-07 00:20 UTC  sol 1 18:30 to sol 3 00:20
+      4     sol 2      Thu 2027-01-07 00:30 UTC  Fri 2027-01-08 06:20 UTC  sol 3 00:30 to sol 4 06:20
+      5     sol 3      Fri 2027-01-08 06:30 UTC  Sat 2027-01-09 12:20 UTC  sol 4 06:30 to sol 5 12:20
+      7     sol 5      Sat 2027-01-09 12:30 UTC  Sun 2027-01-10 18:20 UTC  sol 5 12:30 to sol 6 18:20
 
-        Plan  Data from  Shift starts              Shift ends                On Mars
-        2     sol 0      Mon 2027-01-04 12:30 UTC  Tue 2027-01-05 18:20 UTC  sol 0 12:30 to sol 1 18:20
-        3     sol 1      Tue 2027-01-05 18:30 UTC  Thu 2027-01-07 00:20 UTC  sol 1 18:30 to sol 3 00:20
-        4     sol 2      Thu 2027-01-07 00:30 UTC  Fri 2027-01-08 06:20 UTC  sol 3 00:30 to sol 4 06:20
-        5     sol 3      Fri 2027-01-08 06:30 UTC  Sat 2027-01-09 12:20 UTC  sol 4 06:30 to sol 5 12:20
-        7     sol 5      Sat 2027-01-09 12:30 UTC  Sun 2027-01-10 18:20 UTC  sol 5 12:30 to sol 6 18:20
+      Planned together: none
+      Uncovered: 1, 6
 
-        Planned together: none
-        Uncovered: 1, 6
-
-        """,
-    }
+      """
   })
 }
 
-test "the heading has the rounding before the exceptions" with scenarios {
+test "starts are rounded around a day off and a later pass" with scenarios {
   with_tool(() => {
-    write_file("except.txt", "off 2027-01-05\ndata 3 16:40\n")
-    options = "--hours 'mon-fri 07:00-20:00' --zone America/Los_Angeles"
-    expect solshift("{options} --sols 5 --round 15m --except except.txt") == CommandResult {
-      stdout: """
-        Sol 0 begins at 2027-01-04T00:00:00Z, and a sol lasts 88775.244147 seconds.
-        On Mars, data arrives at 16:00, for commands that are due at the next 09:30.
-        On Earth (America/Los_Angeles), a shift takes 8h00m within mon-fri 07:00-20:00.
-        A plan holds at most 3 sols.
-        Starts are rounded up to 15 minutes.
-        Exceptions come from except.txt.
+    lines = "off 2027-01-05\ndata 3 16:40\n"
+    expect calendar_of(with_exceptions(lines, "{weekdays_in_la} --sols 5 --round 15m")) == """
+      Sol  Sol begins                Data for it arrives       Commands due              Data  Plan
+        1  Mon 2027-01-04 16:39 PST  Mon 2027-01-04 08:27 PST  Tue 2027-01-05 02:25 PST  ok    1-2
+        2  Tue 2027-01-05 17:19 PST  Tue 2027-01-05 09:06 PST  Wed 2027-01-06 03:04 PST  LATE  1-2
+        3  Wed 2027-01-06 17:58 PST  Wed 2027-01-06 09:46 PST  Thu 2027-01-07 03:44 PST  ok    3
+        4  Thu 2027-01-07 18:38 PST  Thu 2027-01-07 11:07 PST  Fri 2027-01-08 04:24 PST  ok    4
+        5  Fri 2027-01-08 19:17 PST  Fri 2027-01-08 11:05 PST  Sat 2027-01-09 05:03 PST  ok    5-7
 
-        Sol  Sol begins                Data for it arrives       Commands due              Data  Plan
-          1  Mon 2027-01-04 16:39 PST  Mon 2027-01-04 08:27 PST  Tue 2027-01-05 02:25 PST  ok    1-2
-          2  Tue 2027-01-05 17:19 PST  Tue 2027-01-05 09:06 PST  Wed 2027-01-06 03:04 PST  LATE  1-2
-          3  Wed 2027-01-06 17:58 PST  Wed 2027-01-06 09:46 PST  Thu 2027-01-07 03:44 PST  ok    3
-          4  Thu 2027-01-07 18:38 PST  Thu 2027-01-07 11:07 PST  Fri 2027-01-08 04:24 PST  ok    4
-          5  Fri 2027-01-08 19:17 PST  Fri 2027-01-08 11:05 PST  Sat 2027-01-09 05:03 PST  ok    5-7
+      Plan  Data from  Shift starts              Shift ends                On Mars
+      1-2   sol 0      Mon 2027-01-04 08:30 PST  Mon 2027-01-04 16:30 PST  sol 0 16:03 to sol 0 23:50
+      3     sol 2      Wed 2027-01-06 10:00 PST  Wed 2027-01-06 18:00 PST  sol 2 16:14 to sol 3 00:01
+      4     sol 3      Thu 2027-01-07 11:15 PST  Thu 2027-01-07 19:15 PST  sol 3 16:48 to sol 4 00:35
+      5-7   sol 4      Fri 2027-01-08 11:15 PST  Fri 2027-01-08 19:15 PST  sol 4 16:09 to sol 4 23:57
 
-        Plan  Data from  Shift starts              Shift ends                On Mars
-        1-2   sol 0      Mon 2027-01-04 08:30 PST  Mon 2027-01-04 16:30 PST  sol 0 16:03 to sol 0 23:50
-        3     sol 2      Wed 2027-01-06 10:00 PST  Wed 2027-01-06 18:00 PST  sol 2 16:14 to sol 3 00:01
-        4     sol 3      Thu 2027-01-07 11:15 PST  Thu 2027-01-07 19:15 PST  sol 3 16:48 to sol 4 00:35
-        5-7   sol 4      Fri 2027-01-08 11:15 PST  Fri 2027-01-08 19:15 PST  sol 4 16:09 to sol 4 23:57
+      Planned together: 1-2, 5-7
+      Uncovered: none
 
-        Planned together: 1-2, 5-7
-        Uncovered: none
-
-        """,
-    }
+      """
   })
 }
 
-test "rounding to a minute only adds to the heading" with scenarios {
+test "rounding to a minute moves no shift" with scenarios {
   with_tool(() => {
-    options = "--hours 'mon-fri 07:00-20:00' --zone America/Los_Angeles"
-    expect solshift("{options} --first-sol 4 --sols 2 --round 1m") == CommandResult {
-      stdout: """
-        Sol 0 begins at 2027-01-04T00:00:00Z, and a sol lasts 88775.244147 seconds.
-        On Mars, data arrives at 16:00, for commands that are due at the next 09:30.
-        On Earth (America/Los_Angeles), a shift takes 8h00m within mon-fri 07:00-20:00.
-        A plan holds at most 3 sols.
-        Starts are rounded up to 1 minute.
+    expect calendar_of(solshift("{weekdays_in_la} --first-sol 4 --sols 2 --round 1m")) == """
+      Sol  Sol begins                Data for it arrives       Commands due              Data  Plan
+        4  Thu 2027-01-07 18:38 PST  Thu 2027-01-07 10:26 PST  Fri 2027-01-08 04:24 PST  ok    4
+        5  Fri 2027-01-08 19:17 PST  Fri 2027-01-08 11:05 PST  Sat 2027-01-09 05:03 PST  ok    5-7
 
-        Sol  Sol begins                Data for it arrives       Commands due              Data  Plan
-          4  Thu 2027-01-07 18:38 PST  Thu 2027-01-07 10:26 PST  Fri 2027-01-08 04:24 PST  ok    4
-          5  Fri 2027-01-08 19:17 PST  Fri 2027-01-08 11:05 PST  Sat 2027-01-09 05:03 PST  ok    5-7
+      Plan  Data from  Shift starts              Shift ends                On Mars
+      4     sol 3      Thu 2027-01-07 10:26 PST  Thu 2027-01-07 18:26 PST  sol 3 16:00 to sol 3 23:47
+      5-7   sol 4      Fri 2027-01-08 11:05 PST  Fri 2027-01-08 19:05 PST  sol 4 16:00 to sol 4 23:47
 
-        Plan  Data from  Shift starts              Shift ends                On Mars
-        4     sol 3      Thu 2027-01-07 10:26 PST  Thu 2027-01-07 18:26 PST  sol 3 16:00 to sol 3 23:47
-        5-7   sol 4      Fri 2027-01-08 11:05 PST  Fri 2027-01-08 19:05 PST  sol 4 16:00 to sol 4 23:47
+      Planned together: 5-7
+      Uncovered: none
 
-        Planned together: 5-7
-        Uncovered: none
-
-        """,
-    }
+      """
   })
 }
 
@@ -926,7 +914,7 @@ test "--round takes just the whole minutes that divide an hour" with scenarios {
     }
 
     for round in ["45m", "90s", "0m", "30s", "7m", "1m1ms", "2h", "20000y"] {
-      expect solshift("--hours 'mon-fri 07:00-20:00' --round {round}") == refused(
+      expect solshift("{weekdays} --round {round}") == refused(
         "--round: has to be a whole number of minutes that divides an hour, such as 15m, 30m or 1h"
       )
     }
@@ -938,15 +926,11 @@ test "--round takes just the whole minutes that divide an hour" with scenarios {
   })
 }
 
-const weekdays_in_la = "--hours 'mon-fri 07:00-20:00' --zone America/Los_Angeles"
-
 test "a bare CR ends a line and its comment, so the day off after it is kept" with scenarios {
   with_tool(() => {
-    write_file(
-      "except.txt",
-      "# holidays\roff 2027-01-04\rdata 2 17:00 # moved\r\ndeadline 4 10:00\n# lost\rdata 4 none\r",
-    )
-    expect calendar_for("{weekdays_in_la} --sols 5 --except except.txt") == """
+    lines =
+      "# holidays\roff 2027-01-04\rdata 2 17:00 # moved\r\ndeadline 4 10:00\n# lost\rdata 4 none\r"
+    expect calendar_of(with_exceptions(lines, "{weekdays_in_la} --sols 5")) == """
       Sol  Sol begins                Data for it arrives       Commands due              Data  Plan
         1  Mon 2027-01-04 16:39 PST  Mon 2027-01-04 08:27 PST  Tue 2027-01-05 02:25 PST  LATE  UNCOVERED
         2  Tue 2027-01-05 17:19 PST  Tue 2027-01-05 09:06 PST  Wed 2027-01-06 03:04 PST  ok    2
@@ -977,10 +961,9 @@ test "bad lines are numbered by LF, CRLF and a bare CR alike" with scenarios {
 test "EST and MST are refused, since the staff may have summer time" with scenarios {
   name = each("EST", "MST")
   with_tool(() => {
-    expect solshift("--hours 'mon-fri 07:00-20:00' --zone {name} --first-sol 180 --sols 1")
-      == refused(
-        "--zone doesn't say whether the staff have summer time, so give a place's name, such as America/New_York, America/Denver or America/Phoenix"
-      )
+    expect solshift("{weekdays} --zone {name} --first-sol 180 --sols 1") == refused(
+      "--zone doesn't say whether the staff have summer time, so give a place's name, such as America/New_York, America/Denver or America/Phoenix"
+    )
   })
 }
 
@@ -1017,40 +1000,32 @@ test "a zone is refused just if staff who have summer time could take it for the
 test "a start that couldn't be rounded is pointed out" with scenarios {
   with_tool(() => {
     options = "--hours 'mon-fri 07:30-20:00' --zone America/Los_Angeles"
-    expect solshift("{options} --first-sol 19 --sols 5 --round 60m") == CommandResult {
-      stdout: """
-        Sol 0 begins at 2027-01-04T00:00:00Z, and a sol lasts 88775.244147 seconds.
-        On Mars, data arrives at 16:00, for commands that are due at the next 09:30.
-        On Earth (America/Los_Angeles), a shift takes 8h00m within mon-fri 07:30-20:00.
-        A plan holds at most 3 sols.
-        Starts are rounded up to 60 minutes.
+    expect calendar_of(solshift("{options} --first-sol 19 --sols 5 --round 60m")) == """
+      Sol  Sol begins                Data for it arrives       Commands due              Data  Plan
+       19  Sat 2027-01-23 04:32 PST  Fri 2027-01-22 20:19 PST  Sat 2027-01-23 14:17 PST  LATE  19-20
+       20  Sun 2027-01-24 05:11 PST  Sat 2027-01-23 20:59 PST  Sun 2027-01-24 14:57 PST  LATE  19-20
+       21  Mon 2027-01-25 05:51 PST  Sun 2027-01-24 21:39 PST  Mon 2027-01-25 15:37 PST  ok    21
+       22  Tue 2027-01-26 06:30 PST  Mon 2027-01-25 22:18 PST  Tue 2027-01-26 16:16 PST  ok    22
+       23  Wed 2027-01-27 07:10 PST  Tue 2027-01-26 22:58 PST  Wed 2027-01-27 16:56 PST  ok    23
 
-        Sol  Sol begins                Data for it arrives       Commands due              Data  Plan
-         19  Sat 2027-01-23 04:32 PST  Fri 2027-01-22 20:19 PST  Sat 2027-01-23 14:17 PST  LATE  19-20
-         20  Sun 2027-01-24 05:11 PST  Sat 2027-01-23 20:59 PST  Sun 2027-01-24 14:57 PST  LATE  19-20
-         21  Mon 2027-01-25 05:51 PST  Sun 2027-01-24 21:39 PST  Mon 2027-01-25 15:37 PST  ok    21
-         22  Tue 2027-01-26 06:30 PST  Mon 2027-01-25 22:18 PST  Tue 2027-01-26 16:16 PST  ok    22
-         23  Wed 2027-01-27 07:10 PST  Tue 2027-01-26 22:58 PST  Wed 2027-01-27 16:56 PST  ok    23
+      Plan   Data from  Shift starts              Shift ends                On Mars
+      19-20  sol 17     Fri 2027-01-22 08:00 PST  Fri 2027-01-22 16:00 PST  sol 18 04:00 to sol 18 11:47
+      21     sol 20     Mon 2027-01-25 07:30 PST  Mon 2027-01-25 15:30 PST  sol 21 01:36 to sol 21 09:23
+      22     sol 21     Tue 2027-01-26 08:00 PST  Tue 2027-01-26 16:00 PST  sol 22 01:26 to sol 22 09:13
+      23     sol 22     Wed 2027-01-27 08:00 PST  Wed 2027-01-27 16:00 PST  sol 23 00:48 to sol 23 08:35
 
-        Plan   Data from  Shift starts              Shift ends                On Mars
-        19-20  sol 17     Fri 2027-01-22 08:00 PST  Fri 2027-01-22 16:00 PST  sol 18 04:00 to sol 18 11:47
-        21     sol 20     Mon 2027-01-25 07:30 PST  Mon 2027-01-25 15:30 PST  sol 21 01:36 to sol 21 09:23
-        22     sol 21     Tue 2027-01-26 08:00 PST  Tue 2027-01-26 16:00 PST  sol 22 01:26 to sol 22 09:13
-        23     sol 22     Wed 2027-01-27 08:00 PST  Wed 2027-01-27 16:00 PST  sol 23 00:48 to sol 23 08:35
+      Planned together: 19-20
+      Uncovered: none
+      Not rounded: 21
 
-        Planned together: 19-20
-        Uncovered: none
-        Not rounded: 21
-
-        """,
-    }
+      """
   })
 }
 
 test "a max-plan line on whose sols no plan begins is pointed out" with scenarios {
   with_tool(() => {
-    write_file("except.txt", "max-plan 423 18\ndeadline 424-437 none\noff 2028-03-13\n")
-    expect calendar_for("{weekdays_in_la} --first-sol 421 --sols 18 --except except.txt") == """
+    lines = "max-plan 423 18\ndeadline 424-437 none\noff 2028-03-13\n"
+    expect calendar_of(with_exceptions(lines, "{weekdays_in_la} --first-sol 421 --sols 18")) == """
       Sol  Sol begins                Data for it arrives       Commands due              Data  Plan
       421  Sat 2028-03-11 05:46 PST  Fri 2028-03-10 21:34 PST  Sat 2028-03-11 15:31 PST  LATE  421-423
       422  Sun 2028-03-12 07:25 PDT  Sat 2028-03-11 22:13 PST  Sun 2028-03-12 17:11 PDT  LATE  421-423
@@ -1085,9 +1060,9 @@ test "a max-plan line on whose sols no plan begins is pointed out" with scenario
 
 test "unused max-plan lines come last, in order of sols, and aren't merged" with scenarios {
   with_tool(() => {
-    write_file("except.txt", "max-plan 7-7 4\nmax-plan 6 4\nmax-plan 2 5\n")
+    lines = "max-plan 7-7 4\nmax-plan 6 4\nmax-plan 2 5\n"
     options = "--hours 'mon-fri 06:00-19:30' --zone America/Los_Angeles --round 60m"
-    expect calendar_for("{options} --first-sol 6 --sols 2 --except except.txt") == """
+    expect calendar_of(with_exceptions(lines, "{options} --first-sol 6 --sols 2")) == """
       Sol  Sol begins                Data for it arrives       Commands due              Data  Plan
         6  Sat 2027-01-09 19:57 PST  Sat 2027-01-09 11:45 PST  Sun 2027-01-10 05:43 PST  LATE  5-7
         7  Sun 2027-01-10 20:37 PST  Sun 2027-01-10 12:24 PST  Mon 2027-01-11 06:22 PST  LATE  5-7
@@ -1108,9 +1083,9 @@ test "an unused max-plan line is listed if it's before the sols shown, but not i
     with scenarios {
   with_tool(() => {
     days_off = "off 2027-01-05..2027-01-07\noff 2027-01-10\noff 2027-01-12..2027-01-14\n"
-    write_file("except.txt", "{days_off}max-plan 9-10 5\nmax-plan 2-3 5\nmax-plan 4-5 2\n")
+    lines = "{days_off}max-plan 9-10 5\nmax-plan 2-3 5\nmax-plan 4-5 2\n"
     options = "--sol-length 86400 --data 16:10 --hours 00:00-24:00 --shift 450m --round 60m"
-    expect calendar_for("{options} --first-sol 5 --sols 5 --except except.txt") == """
+    expect calendar_of(with_exceptions(lines, "{options} --first-sol 5 --sols 5")) == """
       Sol  Sol begins                Data for it arrives       Commands due              Data  Plan
         5  Sat 2027-01-09 00:00 UTC  Fri 2027-01-08 16:10 UTC  Sat 2027-01-09 09:30 UTC  ok    5
         6  Sun 2027-01-10 00:00 UTC  Sat 2027-01-09 16:10 UTC  Sun 2027-01-10 09:30 UTC  ok    6
