@@ -63,3 +63,22 @@ test "a bare CR ends a line and its comment, so the day off after it is kept" wi
       """
   })
 }
+
+test "a byte-order mark doesn't hide the first line" with scenarios {
+  with_tool(() => {
+    lines = "\u{feff}max-plan 2 5\ndata 1 none\n"
+    expect calendar_of(with_exceptions(lines, "--hours 09:00-16:59 --sols 3")) == """
+      Sol  Sol begins                Data for it arrives       Commands due              Data  Plan
+        1  Tue 2027-01-05 00:39 UTC  Mon 2027-01-04 16:27 UTC  Tue 2027-01-05 10:25 UTC  LATE  UNCOVERED
+        2  Wed 2027-01-06 01:19 UTC  none                      Wed 2027-01-06 11:04 UTC  NONE  UNCOVERED
+        3  Thu 2027-01-07 01:58 UTC  Wed 2027-01-06 17:46 UTC  Thu 2027-01-07 11:44 UTC  LATE  UNCOVERED
+
+      No plan holds any of these sols.
+
+      Planned together: none
+      Uncovered: 1-3
+      Unused max-plan: 2
+
+      """
+  })
+}

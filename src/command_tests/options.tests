@@ -1,7 +1,7 @@
 // How options are read, which are refused, and what --help says. --zone, --round and --except have
 // files of their own.
 import server/scenarios { CommandResult, run_command }
-import /src/main { refused, solshift, usual, with_tool }
+import /src/main { calendar_of, heading_of, refused, solshift, usual, weekdays, with_tool }
 
 // Returns the values in "such as A, B or C (…)".
 fn suggestions(message: Str) -> List<Text> {
@@ -45,6 +45,30 @@ test "options that aren't round reach the calendar whole" with scenarios {
   })
 }
 
+test "seconds and nanoseconds in the options are still kept after 2,000 sols" with scenarios {
+  with_tool(() => {
+    clock = "--sol-length 88775.244146881 --start 2027-01-04T05:30:01.500000001+05:30"
+    times = "--data 16:00:18 --deadline 09:30:08"
+    staff = "{weekdays} --zone Asia/Kolkata --shift 451m"
+    result = solshift("{clock} {times} {staff} --first-sol 2007 --sols 3")
+    expect heading_of(result).lines()[0]
+      == "Sol 0 begins at 2027-01-04T00:00:01.500000001Z, and a sol lasts 88775.244146881 seconds."
+    expect calendar_of(result) == """
+       Sol  Sol begins                Data for it arrives       Commands due              Data  Plan
+      2007  Fri 2032-08-27 09:41 IST  Fri 2032-08-27 01:30 IST  Fri 2032-08-27 19:27 IST  ok    2007-2009
+      2008  Sat 2032-08-28 10:21 IST  Sat 2032-08-28 02:09 IST  Sat 2032-08-28 20:07 IST  LATE  2007-2009
+      2009  Sun 2032-08-29 11:01 IST  Sun 2032-08-29 02:49 IST  Sun 2032-08-29 20:46 IST  LATE  2007-2009
+
+      Plan       Data from  Shift starts              Shift ends                On Mars
+      2007-2009  sol 2006   Fri 2032-08-27 07:00 IST  Fri 2032-08-27 14:31 IST  sol 2006 21:22 to sol 2007 04:41
+
+      Planned together: 2007-2009
+      Uncovered: none
+
+      """
+  })
+}
+
 test "a sol's length is never rounded, or taken in the wrong unit" with scenarios {
   with_tool(() => {
     expect solshift("--sol-length 88775.2441470001")
@@ -72,6 +96,34 @@ test "several --hours add up" with scenarios {
   })
 }
 
+test "a shift runs on through --hours that touch at midnight, even at the week's end"
+    with scenarios {
+  with_tool(() => {
+    staff = "--hours 'fri-sun 20:00-24:00' --hours 'sat-mon 00:00-05:00' --zone Europe/Berlin"
+    options = "--data 12:00 --deadline 12:00 {staff} --first-sol 4 --sols 8"
+    expect calendar_of(solshift(options)) == """
+      Sol  Sol begins                Data for it arrives       Commands due              Data  Plan
+        4  Fri 2027-01-08 03:38 CET  Thu 2027-01-07 15:19 CET  Fri 2027-01-08 15:58 CET  LATE  UNCOVERED
+        5  Sat 2027-01-09 04:17 CET  Fri 2027-01-08 15:59 CET  Sat 2027-01-09 16:37 CET  ok    5
+        6  Sun 2027-01-10 04:57 CET  Sat 2027-01-09 16:38 CET  Sun 2027-01-10 17:17 CET  ok    6
+        7  Mon 2027-01-11 05:37 CET  Sun 2027-01-10 17:18 CET  Mon 2027-01-11 17:56 CET  ok    7-9
+        8  Tue 2027-01-12 06:16 CET  Mon 2027-01-11 17:57 CET  Tue 2027-01-12 18:36 CET  LATE  7-9
+        9  Wed 2027-01-13 06:56 CET  Tue 2027-01-12 18:37 CET  Wed 2027-01-13 19:16 CET  LATE  7-9
+       10  Thu 2027-01-14 07:35 CET  Wed 2027-01-13 19:17 CET  Thu 2027-01-14 19:55 CET  LATE  UNCOVERED
+       11  Fri 2027-01-15 08:15 CET  Thu 2027-01-14 19:56 CET  Fri 2027-01-15 20:35 CET  LATE  UNCOVERED
+
+      Plan  Data from  Shift starts              Shift ends                On Mars
+      5     sol 4      Fri 2027-01-08 20:00 CET  Sat 2027-01-09 04:00 CET  sol 4 15:55 to sol 4 23:42
+      6     sol 5      Sat 2027-01-09 20:00 CET  Sun 2027-01-10 04:00 CET  sol 5 15:16 to sol 5 23:04
+      7-9   sol 6      Sun 2027-01-10 20:00 CET  Mon 2027-01-11 04:00 CET  sol 6 14:38 to sol 6 22:25
+
+      Planned together: 7-9
+      Uncovered: 4, 10-11
+
+      """
+  })
+}
+
 test "a length of time may be written in any unit" with scenarios {
   option = each("--shift", "--round")
   with_tool(() => {
@@ -88,8 +140,12 @@ test "mistaken options are refused" with scenarios {
     expect solshift("--data 24:00")
       == refused("--data has to be a Mars time from 00:00 to 23:59:59")
     expect solshift("--data 04:00 --data 16:00") == refused("--data was given twice")
-    expect solshift("--hours 8-20")
-      == refused(`--hours has to be Earth hours, such as 08:00-20:00 or "mon-fri 22:00-06:00"`)
+    expect solshift("{weekdays} --data 16:00 --data 04:00") == refused("--data was given twice")
+    for hours in ["8-20", "08:00-08:00"] {
+      expect solshift("--hours {hours}")
+        == refused(`--hours has to be Earth hours, such as 08:00-20:00 or "mon-fri 22:00-06:00"`)
+    }
+
     for shift in ["0m", "90s"] {
       expect solshift("--shift {shift}")
         == refused("--shift: has to be a whole number of minutes, from 1m")

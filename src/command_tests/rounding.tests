@@ -72,6 +72,29 @@ test "starts are rounded by the staff's clock" with scenarios {
   })
 }
 
+test "a start is put off by 80 minutes on the night that Lord Howe's clocks go back"
+    with scenarios {
+  with_tool(() => {
+    times = "--sol-length 86400 --start 2027-04-02T00:00:00Z --data 14:10"
+    staff = "--hours 00:00-24:00 --zone Australia/Lord_Howe"
+    expect calendar_of(solshift("{times} {staff} --sols 3 --round 60m")) == """
+      Sol  Sol begins                  Data for it arrives         Commands due                Data  Plan
+        1  Sat 2027-04-03 11:00 +11    Sat 2027-04-03 01:10 +11    Sat 2027-04-03 20:30 +11    ok    1
+        2  Sun 2027-04-04 10:30 +1030  Sun 2027-04-04 01:10 +11    Sun 2027-04-04 20:00 +1030  ok    2
+        3  Mon 2027-04-05 10:30 +1030  Mon 2027-04-05 00:40 +1030  Mon 2027-04-05 20:00 +1030  ok    3
+
+      Plan  Data from  Shift starts                Shift ends                  On Mars
+      1     sol 0      Sat 2027-04-03 02:00 +11    Sat 2027-04-03 10:00 +11    sol 0 15:00 to sol 0 23:00
+      2     sol 1      Sun 2027-04-04 02:00 +1030  Sun 2027-04-04 10:00 +1030  sol 1 15:30 to sol 1 23:30
+      3     sol 2      Mon 2027-04-05 01:00 +1030  Mon 2027-04-05 09:00 +1030  sol 2 14:30 to sol 2 22:30
+
+      Planned together: none
+      Uncovered: none
+
+      """
+  })
+}
+
 test "starts are rounded around a day off and a later pass" with scenarios {
   with_tool(() => {
     lines = "off 2027-01-05\ndata 3 16:40\n"

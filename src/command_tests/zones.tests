@@ -2,7 +2,7 @@
 import tzdata
 import server/scenarios
 import /src/helpers { instant }
-import /src/main { refused, solshift, weekdays, with_tool }
+import /src/main { calendar_of, refused, solshift, weekdays, with_tool }
 
 // Returns the zones that have no summer time, though a place that has it goes by their name for
 // part of the year.
@@ -73,5 +73,27 @@ test "a time that comes twice under one abbreviation has its offset from UTC" wi
       solshift("{times} --hours 00:00-24:00 --shift 1h --zone Europe/Moscow --sols 1").stdout
     expect printed.contains("Sun 2014-10-26 01:30 UTC+04:00  Sun 2014-10-26 01:30 UTC+03:00")
     expect printed.contains("03:00 MSK  Sun 2014-10-26 01:30 UTC+04:00  Sun 2014-10-26 12:30 MSK")
+  })
+}
+
+test "only such a time has an offset, and the columns still line up" with scenarios {
+  with_tool(() => {
+    times = "--sol-length 86400 --start 2014-10-24T00:00:00Z --data 21:30"
+    staff = "--hours 00:00-24:00 --zone Europe/Moscow --shift 60m"
+    expect calendar_of(solshift("{times} {staff} --sols 3")) == """
+      Sol  Sol begins                Data for it arrives             Commands due              Data  Plan
+        1  Sat 2014-10-25 04:00 MSK  Sat 2014-10-25 01:30 MSK        Sat 2014-10-25 13:30 MSK  ok    1
+        2  Sun 2014-10-26 03:00 MSK  Sun 2014-10-26 01:30 UTC+04:00  Sun 2014-10-26 12:30 MSK  ok    2
+        3  Mon 2014-10-27 03:00 MSK  Mon 2014-10-27 00:30 MSK        Mon 2014-10-27 12:30 MSK  ok    3
+
+      Plan  Data from  Shift starts                    Shift ends                      On Mars
+      1     sol 0      Sat 2014-10-25 01:30 MSK        Sat 2014-10-25 02:30 MSK        sol 0 21:30 to sol 0 22:30
+      2     sol 1      Sun 2014-10-26 01:30 UTC+04:00  Sun 2014-10-26 01:30 UTC+03:00  sol 1 21:30 to sol 1 22:30
+      3     sol 2      Mon 2014-10-27 00:30 MSK        Mon 2014-10-27 01:30 MSK        sol 2 21:30 to sol 2 22:30
+
+      Planned together: none
+      Uncovered: none
+
+      """
   })
 }
