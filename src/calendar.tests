@@ -1,8 +1,8 @@
-import ./helpers { round_mission, staff_with }
+import ./helpers { office }
 
 test "a sol has the same plan whichever sols are shown" {
   hours = each("08:00-20:00", "mon-fri 08:00-20:00", "tue 08:00-20:00")
-  mission = round_mission(6, 0, staff_with([hours], 8))
+  mission = office(hours)
   whole = Calendar(mission, Sols { first: 1, last: 60 })
   for sol in 1..=40 {
     just_it = Sols { first: sol, last: sol }

@@ -1,4 +1,4 @@
-import ./helpers { round_mission, staff_with, utc }
+import ./helpers { office, utc }
 
 fn day(date: Str) -> Int { utc("{date} 00:00") / (24 * 60) }
 fn off(first: Str, last: Str) -> Line { :off(Range { first: day(first), last: day(last) }) }
@@ -102,7 +102,7 @@ test "a mistaken long plan is a bad line" {
 }
 
 fn applied(text: Str) -> Mission {
-  var mission = round_mission(6, 0, staff_with(["08:00-20:00"], 8))
+  var mission = office()
   apply(edit mission, read(text))
   mission
 }

@@ -27,12 +27,21 @@ pub fn staff_with(written: [Str], shift_hours: Int, zone_name: Str = "UTC") -> S
 
 // Its sols last 24 hours and 40 minutes, so a Mars hour is 61 minutes and 40 seconds. Sol 0 begins
 // with Monday 4 January 2027 in UTC.
-pub fn round_mission(data_hour: Int, deadline_hour: Int, take staff: Staff) -> Mission {
+//
+// With the default Mars hours, sol 1's window is 06:10 on Monday to 00:40, and each later one is 40
+// minutes further around the clock. With the default staff too, sols 10 to 23 are late.
+pub fn office(
+  hours: Str = "08:00-20:00",
+  shift_hours: Int = 8,
+  zone_name: Str = "UTC",
+  data_hour: Int = 6,
+  deadline_hour: Int = 0,
+) -> Mission {
   Mission {
     clock: Clock(instant("2027-01-04T00:00:00Z"), 88_800),
     data_time: Varying<TimeOfSol?>(data_hour * 3600),
     deadline_time: Varying<TimeOfSol?>(deadline_hour * 3600),
-    staff,
+    staff: staff_with([hours], shift_hours, zone_name),
     max_plan_sols: Varying(3),
   }
 }

@@ -1,10 +1,7 @@
 import tzdata
 import zone { Offset, Zone }
-import ./helpers { round_mission, staff_with, utc }
+import ./helpers { office, utc }
 import ./varying { Varying }
-
-// Sol 1's window is 06:10 on Monday to 00:40, and each later one is 24 hours and 40 minutes on.
-fn office(hours: Str) -> Mission { round_mission(6, 0, staff_with([hours], 8)) }
 
 fn printed(mission: Mission, first: Int, last: Int) -> Text {
   text(mission, Calendar(mission, Sols { first, last }))
@@ -40,7 +37,7 @@ test "only the uncovered sols that were asked for are listed" {
 }
 
 test "a time that comes twice keeps its abbreviation, if that tells the two apart" {
-  mission = round_mission(6, 0, staff_with([], 8, "America/Los_Angeles"))
+  mission = office(zone_name: "America/Los_Angeles")
   expect earth_text(mission, utc("2027-11-07 08:30")) == "Sun 2027-11-07 01:30 PDT"
   expect earth_text(mission, utc("2027-11-07 09:30")) == "Sun 2027-11-07 01:30 PST"
 }
@@ -59,7 +56,7 @@ fn readings(written: Str, place: Zone, offsets: [Offset]) -> List<Int> {
 test "an Earth time can be read in just one way, around every change of every zone's clocks" {
   set_time_limit(120s)
   for name in tzdata.names() {
-    mission = round_mission(6, 0, staff_with([], 8, name))
+    mission = office(zone_name: name)
     place = mission.staff.zone
     var now = moment(utc("1800-01-01 00:00"))
     while place.next_change(now) is some(change) and change < moment(utc("2040-01-01 00:00")) {

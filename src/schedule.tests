@@ -2,7 +2,7 @@ import random
 import time
 import tzdata
 import ./exceptions { Line }
-import ./helpers { excepting, instant, round_mission, staff_with, utc }
+import ./helpers { excepting, instant, office, staff_with, utc }
 import ./hours { Period }
 import ./mars { Clock, EarthSeconds, TimeOfSol }
 import ./staff { RoundMinutes, Staff }
@@ -16,11 +16,6 @@ fn outline(groups: [Group]) -> Text {
       if group.plan is none { "({sols})" } else { sols }
     })
     .join(" ")
-}
-
-// Sol 1's window is 06:10 on Monday to 00:40, and sols 10 to 23 are late whatever the weekday.
-fn office(hours: Str, shift_hours: Int = 8) -> Mission {
-  round_mission(6, 0, staff_with([hours], shift_hours))
 }
 
 test "sols that are on time get a plan each, and so do late ones, from the data before" {
@@ -52,7 +47,7 @@ test "sols before the first shift are uncovered, and that shift has the newest d
 
 test "the landing sol's data is used, even if it comes before that sol's deadline time" {
   // Six Mars hours never leave time for a shift, so each plan is from the sol before.
-  groups = schedule(round_mission(14, 20, staff_with(["07:00-20:00"], 8)), 4)
+  groups = schedule(office("07:00-20:00", data_hour: 14, deadline_hour: 20), 4)
   expect outline(groups) == "1 2 3 4"
   shift = Shift { start: utc("2027-01-05 07:00"), end: utc("2027-01-05 15:00") }
   expect groups[0].plan == Plan { shift, data_sol: 0 }
@@ -95,7 +90,7 @@ test "a shift is put off to a round time, unless it would leave the permitted ho
 }
 
 test "a shift isn't put off to a later round time, though it would fit there" {
-  split = round_mission(6, 0, staff_with(["06:00-14:29", "15:00-24:00"], 8))
+  split = Mission { ..office(), staff: staff_with(["06:00-14:29", "15:00-24:00"], 8) }
   expect rounded_start(split) == utc("2027-01-04 06:10")
 }
 
