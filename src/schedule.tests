@@ -127,11 +127,11 @@ table Place        | zone_name: Str        | start: Str {
   quarter_hours    | "Pacific/Chatham"     | "2027-09-22T00:00:00Z"
 }
 
-table Length | seconds: Int {
-  earth      | 86_400
-  mars       | 88_775
-  round      | 88_800
-  long       | 150_000
+table Length    | seconds: Int {
+  earth         | 86_400
+  mars          | 88_775
+  whole_minutes | 88_800
+  long          | 150_000
 }
 
 // Hours that come each day but the first three of `days_off`.
@@ -306,7 +306,7 @@ test "the schedule matches a model that goes a minute at a time" (world: World, 
 type Hour = Int where 0 <= it < 24
 type Span = Int where 1 <= it <= 24
 
-data RoundWorld {
+data HourlyWorld {
   place: Place,
   length: Length,
   data_hour: Hour,
@@ -318,7 +318,7 @@ data RoundWorld {
   max_plan_sols: PlanSize,
 }
 
-fn RoundWorld.world(self) -> World {
+fn HourlyWorld.world(self) -> World {
   World {
     place: @place,
     length: @length,
@@ -330,13 +330,13 @@ fn RoundWorld.world(self) -> World {
   }
 }
 
-test "it matches when times are whole hours" (round: RoundWorld, sols: Sols) {
+test "it matches when times are whole hours" (hourly: HourlyWorld, sols: Sols) {
   set_time_limit(120s)
-  expect_model(round.world(), sols)
+  expect_model(hourly.world(), sols)
 }
 
 test "it matches for a whole turn of the clock, by day and by night" {
-  round = RoundWorld {
+  hourly = HourlyWorld {
     place: each(Place.all),
     length: :mars,
     data_hour: 16,
@@ -348,7 +348,7 @@ test "it matches for a whole turn of the clock, by day and by night" {
     max_plan_sols: 3,
   }
 
-  expect_model(round.world(), 40)
+  expect_model(hourly.world(), 40)
 }
 
 // Generated numbers lean toward the ends of their ranges, and rarely give hours that just meet.
@@ -415,7 +415,7 @@ fn some_exceptions(edit rng: random.Rng, world: World) -> List<Line> {
 
 // Its times are on a coarse grid, so that ties are common.
 fn some_world(edit rng: random.Rng) -> World {
-  RoundWorld {
+  HourlyWorld {
     place: Place.all[rng.below(Place.all.size)],
     length: Length.all[rng.below(Length.all.size)],
     data_hour: rng.below(6) * 4,

@@ -389,9 +389,9 @@ def check(mission, seen):
 
 
 def random_mission(rng):
-    """One in three has round times, which makes ties common."""
-    is_round = rng.random() < 1 / 3
-    step = 60 if is_round else 1
+    """One in three has its times on whole hours, which makes ties common."""
+    is_hourly = rng.random() < 1 / 3
+    step = 60 if is_hourly else 1
 
     def hours():
         days = rng.choice([(0, 6), (0, 4), (rng.randrange(7), rng.randrange(7))])
@@ -404,13 +404,13 @@ def random_mission(rng):
     time = datetime.fromtimestamp(rng.randrange(0, 86400, step * step), timezone.utc).time()
     data = rng.randrange(0, 86400, step * step)
     return Mission(
-        start=f"{day}T{time}Z" if is_round else f"{day}T{time}.{rng.randrange(10 ** 9):09}Z",
+        start=f"{day}T{time}Z" if is_hourly else f"{day}T{time}.{rng.randrange(10 ** 9):09}Z",
         zone=rng.choice(["UTC", "America/Los_Angeles", "Europe/Berlin", "Asia/Kathmandu",
                          "Australia/Lord_Howe", "Pacific/Chatham", "Pacific/Apia"]),
         hours=[hours() for _ in range(rng.randint(1, 3))],
         first_sol=rng.choice([1, rng.randint(2, 40)]),
         sols=rng.randint(1, 40),
-        length=rng.choice(["86400", "88800"]) if is_round
+        length=rng.choice(["86400", "88800"]) if is_hourly
         else f"{rng.choice([88775, 88775, 150000])}.{rng.randrange(10 ** 9):09}",
         data=data,
         deadline=data if rng.random() < 0.1 else rng.randrange(0, 86400, step * step),

@@ -20,7 +20,7 @@ test "the defaults are those in README.md" with scenarios {
 
 // In UTC, sol 1's data arrives a nanosecond after 16:27, and its commands are due at 10:25:59.7. So
 // an option that's moved at all to the unsafe side changes a minute in the calendar.
-test "options that aren't round reach the calendar whole" with scenarios {
+test "seconds and nanoseconds in the options reach the calendar" with scenarios {
   with_tool(() => {
     times = "--start 2027-01-04T05:30:01.500000001+05:30 --data 16:00:18 --deadline 09:30:08"
     staff = "--shift 7h31m --hours 21:57-06:00 --zone Asia/Kolkata"
@@ -45,7 +45,7 @@ test "options that aren't round reach the calendar whole" with scenarios {
   })
 }
 
-test "seconds and nanoseconds in the options are still kept after 2,000 sols" with scenarios {
+test "a start and a sol's length that have nanoseconds don't drift in 2,000 sols" with scenarios {
   with_tool(() => {
     clock = "--sol-length 88775.244146881 --start 2027-01-04T05:30:01.500000001+05:30"
     times = "--data 16:00:18 --deadline 09:30:08"
