@@ -50,7 +50,7 @@ fn Window.new(mission: Mission, sol: PlannedSol) -> Window {
 
   closes = mission.window_closes(sol) else return :cancelled
   opens = mission.window_opens(sol) else return :no_data(closes)
-  if mission.is_late(sol) { :late(opens, closes) } else { :on_time(opens, closes) }
+  if mission.is_on_time(sol) { :on_time(opens, closes) } else { :late(opens, closes) }
 }
 
 fn Row.new(mission: Mission, sol: PlannedSol, plan: Sols?) -> Row {

@@ -38,7 +38,7 @@ spec fn are_in_order(plans: [ListedPlan]) -> Bool {
 
 // The times in a row are less than a minute from the exact ones, on the safe side.
 spec fn is_arrival(mission: Mission, sol: PlannedSol, minute: Int) -> Bool {
-  mission.data_for(sol) is some(arrives)
+  mission.arrival_for_deadline(sol) is some(arrives)
     and mission.is_data_for(sol, arrives.sol)
     and mission.data_time.on(arrives.sol) == arrives.time
     and exact_minute(minute - 1) < mission.clock.exact(arrives) <= exact_minute(minute)

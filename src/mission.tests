@@ -5,7 +5,7 @@ fn morning_data() -> Mission { office(data_hour: 3, deadline_hour: 21) }
 
 // Returns the sol of each of the first sols' own data.
 fn Mission.data_sols(self, count: Int) -> List<Int?> {
-  List.filled_by(count, at => @data_for(at + 1).map(arrives => Int(arrives.sol)))
+  List.filled_by(count, at => @arrival_for_deadline(at + 1).map(arrives => Int(arrives.sol)))
 }
 
 test "afternoon data is for the next morning's deadline, and the window is rounded inward" {
@@ -15,7 +15,7 @@ test "afternoon data is for the next morning's deadline, and the window is round
 }
 
 test "morning data is for the same sol's deadline" {
-  expect morning_data().data_for(1)?.sol == 1
+  expect morning_data().arrival_for_deadline(1)?.sol == 1
   expect morning_data().window_opens(1) == utc("2027-01-05 03:45")
 }
 
@@ -27,7 +27,7 @@ test "data that arrives at a deadline is for the next one" {
 
 test "sols are late from when data comes after noon, until the deadline passes 16:00" {
   mission = office()
-  for sol in 1..=72 { expect mission.is_late(sol) == (sol % 36 is 10..=23) }
+  for sol in 1..=72 { expect mission.is_on_time(sol) == (sol % 36 is not 10..=23) }
 }
 
 test "a sol has no data if it's lost, or if it came before the deadline before" {

@@ -35,7 +35,7 @@ fn ready_after(mission: Mission, previous: Plan?, through: PlannedSol) -> Minute
   }
 
   for data_sol in (previous?.data_sol else -1) + 1..through + 1 {
-    arrives = mission.data_arrives(data_sol) else continue
+    arrives = mission.arrival_minute_on(data_sol) else continue
     return max(arrives, previous?.shift.end else arrives)
   }
 
@@ -48,7 +48,7 @@ fn newest_data(mission: Mission, minute: Minute) -> Sol {
 
   now = mission.clock.mars_time(minute)
   var data_sol = now.sol
-  while not (mission.arrival(data_sol) is some(arrives) and not now.is_before(arrives)) {
+  while not (mission.arrival_on(data_sol) is some(arrives) and not now.is_before(arrives)) {
     data_sol -= 1
   }
 
@@ -92,7 +92,7 @@ fn choose_shift(mission: Mission, sol: PlannedSol, earliest: Shift) -> Shift {
   latest = mission.staff.latest_start(earliest.start, closes)
   data_sol = newest_data(mission, latest)
   proof latest_is_freshest(mission, sol, closes, latest, data_sol)
-  arrives = mission.data_arrives(data_sol) else panic("the newest data isn't lost")
+  arrives = mission.arrival_minute_on(data_sol) else panic("the newest data isn't lost")
   mission.staff.earliest_shift(max(earliest.start, arrives), closes)
     else panic("the latest shift has that data")
 }
@@ -146,7 +146,7 @@ fn next_upload(mission: Mission, previous: Plan?, from: Int, through: PlannedSol
 pub fn schedule(mission: Mission, through: PlannedSol) -> List<Group> {
   claim every sol in 1..=through { times_listed(result, sol) == 1 }
   claim every group in result {
-    is_sound(mission, group) and skips_only_late_sols(mission, group)
+    is_sound(mission, group) and skips_no_on_time_sol(mission, group)
   }
 
   claim every group in result { holds_its_own_sols(mission, group) }

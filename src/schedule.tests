@@ -74,7 +74,7 @@ test "after a cancelled deadline, a sol that's late or has no data waits for the
 
   // Sol 12's data came before its deadline, so sol 14 has none.
   no_data = excepting(office("08:00-20:00"), "deadline 12 7:00\ndeadline 13 none\ndata 13 none")
-  expect no_data.data_for(14) is none
+  expect no_data.arrival_for_deadline(14) is none
   expect schedule(no_data, 14).last()?.plan == Plan { shift, data_sol: 12 }
 }
 

@@ -93,7 +93,7 @@ proof fn same_rounding(one: Mission, other: Mission, through: PlannedSol, sol: P
 
 proof fn same_window(one: Mission, other: Mission, through: PlannedSol, sol: PlannedSol) {
   require agree_through(one, other, through) and sol <= through
-  claim one.data_for(sol) == other.data_for(sol)
+  claim one.arrival_for_deadline(sol) == other.arrival_for_deadline(sol)
   claim one.has_time_for(sol) == other.has_time_for(sol)
 
   prove every data_sol: Sol {

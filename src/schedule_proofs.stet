@@ -31,7 +31,8 @@ spec fn is_freshest(mission: Mission, sol: PlannedSol, data_sol: Sol) -> Bool {
 
 spec fn is_chosen(mission: Mission, sol: PlannedSol, earliest: Shift, shift: Shift) -> Bool {
   if mission.has_time_for(sol) {
-    mission.data_for(sol) is some(own) and is_first_with(mission, own.sol, earliest, shift)
+    mission.arrival_for_deadline(sol) is some(own)
+      and is_first_with(mission, own.sol, earliest, shift)
   } else if follows_cancelled(mission, sol) {
     any data_sol: Sol {
       is_freshest(mission, sol, data_sol) and is_first_with(mission, data_sol, earliest, shift)
@@ -62,7 +63,7 @@ spec fn newest_by(mission: Mission, minute: Int) -> Sol {
 proof fn own_data_is_new(mission: Mission, previous: Plan?, from: PlannedSol, through: PlannedSol) {
   require if previous is some(plan) { from > 1 and is_workable(mission, from - 1, plan) }
   claim every sol in from..=through {
-    if mission.data_for(sol) is some(own) and mission.window_opens(sol) is some(opens) {
+    if mission.arrival_for_deadline(sol) is some(own) and mission.window_opens(sol) is some(opens) {
       own.sol <= through and is_ready(mission, previous, own.sol, opens)
     }
   }

@@ -45,7 +45,7 @@ spec fn can_plan(mission: Mission, previous: Plan?, sol: PlannedSol) -> Bool {
 
 // Whether the plan has its sol's own data, if that comes in time.
 spec fn is_fresh(mission: Mission, sol: PlannedSol, plan: Plan) -> Bool {
-  not mission.has_time_for(sol) or plan.data_sol == mission.data_for(sol)?.sol
+  not mission.has_time_for(sol) or plan.data_sol == mission.arrival_for_deadline(sol)?.sol
 }
 
 spec fn follows_cancelled(mission: Mission, sol: PlannedSol) -> Bool {
@@ -186,8 +186,8 @@ spec fn holds_its_own_sols(mission: Mission, group: Group) -> Bool {
   }
 }
 
-// Whether each sol that goes without a shift of its own is late.
-spec fn skips_only_late_sols(mission: Mission, group: Group) -> Bool {
+// Whether each sol whose data comes in time begins a plan.
+spec fn skips_no_on_time_sol(mission: Mission, group: Group) -> Bool {
   every sol in group.first..=group.last {
     if mission.has_time_for(sol) { sol == group.first and group.plan is not none }
   }
