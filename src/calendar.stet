@@ -6,7 +6,8 @@ import ./mission { Mission, PlannedSol }
 import ./schedule { Group, Plan, is_best_plan, last_plan, plan_for, schedule }
 import ./varying { Range }
 
-pub data Sols { first: PlannedSol, last: PlannedSol } where first <= last
+// A run of sols that can be planned.
+pub type Sols = Range where 1 <= it.first and it.last <= max_sol
 
 pub type Window =
   | on_time(data_arrives: Minute, commands_due: Minute)
@@ -74,9 +75,9 @@ fn has_plan_beginning_in(groups: [Group], range: Range) -> Bool {
 }
 
 // Returns the sols of each `max-plan` line that ends by `through`, if no plan begins on them.
-fn unused_limits(mission: Mission, groups: [Group], through: PlannedSol) -> List<Sols> {
+fn find_unused_max_plan(mission: Mission, groups: [Group], through: PlannedSol) -> List<Sols> {
   proved require begin_in_order(groups) and has_each_beginning(mission, groups, through)
-  claim are_the_unused_limits(mission, result, through)
+  claim lists_unused_max_plan(mission, result, through)
 
   ranges = mission.max_plan_sols.ranges()
   var unused = List<Sols>()
@@ -84,13 +85,11 @@ fn unused_limits(mission: Mission, groups: [Group], through: PlannedSol) -> List
     invariant every named: Sols {
       unused.has(named)
         == (named.last <= through
-          and is_unused_limit(mission, named)
-          and ranges[..at].has(Range { first: named.first, last: named.last }))
+          and is_unused_max_plan(mission, named)
+          and ranges[..at].has(named))
     }
 
-    if range.last <= through and not has_plan_beginning_in(groups, range) {
-      unused.push(Sols { first: range.first, last: range.last })
-    }
+    if range.last <= through and not has_plan_beginning_in(groups, range) { unused.push(range) }
   }
 
   unused
@@ -103,8 +102,11 @@ pub fn Calendar.new(mission: Mission, sols: Sols) -> Calendar {
     times_listed(result.plans, result.uncovered, sol) == 1
   }
 
-  claim every listed in result.plans { is_whole_plan(mission, listed) and listed.sols.meet(sols) }
-  claim every run in result.uncovered { is_uncovered(mission, run) and run.are_among(sols) }
+  claim every listed in result.plans {
+    is_whole_plan(mission, listed) and listed.sols.overlaps(sols)
+  }
+
+  claim every run in result.uncovered { is_uncovered(mission, run) and run.is_within(sols) }
   claim are_in_order(result.plans)
 
   claim result.rows.size == sols.last - sols.first + 1
@@ -118,7 +120,7 @@ pub fn Calendar.new(mission: Mission, sols: Sols) -> Calendar {
     == result.plans
       .filter(listed => not mission.staff.is_round(listed.plan.shift.start))
       .map(listed => listed.sols)
-  claim are_the_unused_limits(mission, result.unused_max_plan, sols.last)
+  claim lists_unused_max_plan(mission, result.unused_max_plan, sols.last)
 
   var rows = List<Row>(), plans = List<ListedPlan>(), uncovered = List<Sols>()
   groups = schedule(mission, horizon(mission, sols))
@@ -142,8 +144,8 @@ pub fn Calendar.new(mission: Mission, sols: Sols) -> Calendar {
     }
 
     if group.last < sols.first or sols.last < group.first { continue }
-    whole = Sols { first: group.first, last: group.last }
-    shown = Sols { first: max(sols.first, group.first), last: min(sols.last, group.last) }
+    whole: Sols = Range { first: group.first, last: group.last }
+    shown: Sols = Range { first: max(sols.first, group.first), last: min(sols.last, group.last) }
     if group.plan is some(plan) {
       // It begins by the last sol shown, so if it reaches the horizon, it's full.
       prove holds_just(mission, whole)
@@ -164,6 +166,6 @@ pub fn Calendar.new(mission: Mission, sols: Sols) -> Calendar {
   not_rounded = plans
     .filter(listed => not mission.staff.shows_round_time(listed.plan.shift.start))
     .map(listed => listed.sols)
-  unused_max_plan = unused_limits(mission, groups, sols.last)
+  unused_max_plan = find_unused_max_plan(mission, groups, sols.last)
   Calendar { rows, plans, together, uncovered, not_rounded, unused_max_plan }
 }

@@ -3,9 +3,9 @@ import ./helpers { office }
 test "a sol has the same plan whichever sols are shown" {
   hours = each("08:00-20:00", "mon-fri 08:00-20:00", "tue 08:00-20:00")
   mission = office(hours)
-  whole = Calendar(mission, Sols { first: 1, last: 60 })
+  whole = Calendar(mission, Range { first: 1, last: 60 })
   for sol in 1..=40 {
-    just_it = Sols { first: sol, last: sol }
+    just_it: Sols = Range { first: sol, last: sol }
     alone = Calendar(mission, just_it)
     expect alone.rows == [whole.rows[sol - 1]]
     expect alone.plans == whole.plans.filter(listed => listed.sols.first <= sol <= listed.sols.last)

@@ -1,17 +1,13 @@
 // The terms in which the calendar's claims are stated. None of this runs.
 part of calendar
 
-spec fn Sols.include(self, sol: Int) -> Bool { @first <= sol <= @last }
-spec fn Sols.meet(self, other: Sols) -> Bool { @first <= other.last and other.first <= @last }
-spec fn Sols.are_among(self, other: Sols) -> Bool { other.first <= @first and @last <= other.last }
-
 spec fn times_listed(plans: [ListedPlan], uncovered: [Sols], sol: Int) -> Int {
-  plans.count(listed => listed.sols.include(sol)) + uncovered.count(run => run.include(sol))
+  plans.count(listed => listed.sols.has(sol)) + uncovered.count(run => run.has(sol))
 }
 
 // Whether these are all the sols of one plan, and no others, out of the whole mission.
 spec fn holds_just(mission: Mission, held: Sols) -> Bool {
-  every sol in 1..=max_sol { held.include(sol) == (plan_for(mission, sol) == held.first) }
+  every sol in 1..=max_sol { held.has(sol) == (plan_for(mission, sol) == held.first) }
 }
 
 spec fn is_whole_plan(mission: Mission, listed: ListedPlan) -> Bool {
@@ -71,7 +67,7 @@ spec fn is_true_row(mission: Mission, row: Row) -> Bool {
 
 spec fn names_its_plan(mission: Mission, row: Row) -> Bool {
   held = row.plan else return plan_for(mission, row.sol) is none
-  held.include(row.sol) and holds_just(mission, held)
+  held.has(row.sol) and holds_just(mission, held)
 }
 
 spec fn sols_in(groups: [Group]) -> Int { groups.last()?.last else 0 }
@@ -79,15 +75,15 @@ spec fn sols_in(groups: [Group]) -> Int { groups.last()?.last else 0 }
 spec fn begins_plan(mission: Mission, sol: PlannedSol) -> Bool { plan_for(mission, sol) == sol }
 
 // Whether a `max-plan` line names just these sols, and no plan in the whole mission begins on them.
-spec fn is_unused_limit(mission: Mission, named: Sols) -> Bool {
-  mission.max_plan_sols.has_range(Range { first: named.first, last: named.last })
+spec fn is_unused_max_plan(mission: Mission, named: Sols) -> Bool {
+  mission.max_plan_sols.has_range(named)
     and every sol in named.first..=named.last { not begins_plan(mission, sol) }
 }
 
 // Whether these are just the unused lines that end by the sol `through`, each once and in order.
-spec fn are_the_unused_limits(mission: Mission, listed: [Sols], through: PlannedSol) -> Bool {
+spec fn lists_unused_max_plan(mission: Mission, listed: [Sols], through: PlannedSol) -> Bool {
   (every named: Sols {
-    listed.has(named) == (named.last <= through and is_unused_limit(mission, named))
+    listed.has(named) == (named.last <= through and is_unused_max_plan(mission, named))
   })
     and every later in 0..listed.size {
       every earlier in 0..later { listed[earlier].last < listed[later].first }

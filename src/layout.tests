@@ -1,10 +1,10 @@
 import tzdata
 import zone { Offset, Zone }
 import ./helpers { office, utc }
-import ./varying { Varying }
+import ./varying { Range, Varying }
 
 fn printed(mission: Mission, first: Int, last: Int) -> Text {
-  text(mission, Calendar(mission, Sols { first, last }))
+  text(mission, Calendar(mission, Range { first, last }))
 }
 
 test "a weekend that's too long for one plan" {

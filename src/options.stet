@@ -10,7 +10,7 @@ import ./hours { Hours }
 import ./mars { Clock, MarsTime, SolLength, TimeOfSol }
 import ./mission { Mission, PlannedSol, SolCount }
 import ./staff { DatedMinute, ShiftLength, Staff, first_minute, last_minute, moment }
-import ./varying { Varying }
+import ./varying { Range, Varying }
 
 // Fits Earth planning shifts between a lander's data arrivals and its command deadlines.
 pub data Options {
@@ -166,7 +166,7 @@ pub fn Options.request(self, lines: [Line]) -> Request {
   exceptions.apply(edit mission, lines)
 
   last = PlannedSol.of(@first_sol + @sols - 1) else fail Problem.out_of_dates
-  sols = Sols { first: @first_sol, last }
+  sols: Sols = Range { first: @first_sol, last }
   check_dates(mission, sols)
   Request { mission, sols }
 }

@@ -116,7 +116,7 @@ type OpenMinutes = Int where 1 <= it <= 24 * 60
 type ShiftMinutes = Int where 1 <= it <= 36 * 60
 type Milliseconds = Int where 0 <= it < 60_000
 type PlanSize = Int where 1 <= it <= 4
-type Sols = Int where 1 <= it <= 12
+type SmallSolCount = Int where 1 <= it <= 12
 
 table Place        | zone_name: Str        | start: Str {
   greenwich        | "UTC"                 | "2027-01-04T00:00:00Z"
@@ -297,7 +297,10 @@ fn expect_model(world: World, sols: Int, lines: [Line] = []) {
   expect by_sol == world.model(lines, sols)
 }
 
-test "the schedule matches a model that goes a minute at a time" (world: World, sols: Sols) {
+test "the schedule matches a model that goes a minute at a time" (
+  world: World,
+  sols: SmallSolCount,
+) {
   set_time_limit(120s)
   expect_model(world, sols)
 }
@@ -330,7 +333,7 @@ fn HourlyWorld.world(self) -> World {
   }
 }
 
-test "it matches when times are whole hours" (hourly: HourlyWorld, sols: Sols) {
+test "it matches when times are whole hours" (hourly: HourlyWorld, sols: SmallSolCount) {
   set_time_limit(120s)
   expect_model(hourly.world(), sols)
 }

@@ -1,8 +1,17 @@
 // A value for each sol, or for each day, that's the usual one except in some ranges of them.
 
+// A run of sols or days, with both ends included.
 pub data Range { first: Int, last: Int } where first <= last
 
 pub spec fn Range.has(self, at: Int) -> Bool { @first <= at <= @last }
+
+pub spec fn Range.overlaps(self, other: Range) -> Bool {
+  @first <= other.last and other.first <= @last
+}
+
+pub spec fn Range.is_within(self, other: Range) -> Bool {
+  other.first <= @first and @last <= other.last
+}
 
 data Change<V> { range: Range, value: V }
 
