@@ -7,6 +7,7 @@ import ./calendar { Sols, horizon }
 import ./clock_face
 import ./exceptions { Line, has_just }
 import ./hours { Hours }
+import ./lengths { Length, RoundOption, ShiftOption }
 import ./mars { Clock, MarsTime, SolLength, TimeOfSol }
 import ./mission { Mission, PlannedSol, SolCount }
 import ./staff { DatedMinute, ShiftLength, Staff, first_minute, last_minute, moment }
@@ -20,7 +21,7 @@ pub data Options {
   deadline: TimeOption,  // the Mars time at which each sol's commands are due
   hours: SomeHours,  // permitted Earth hours, such as "mon-fri 08:00-20:00" (required)
   zone: Text = "UTC",  // the staff's time zone, such as America/Los_Angeles
-  shift: ShiftOption = ShiftTime { length: 8h },  // how long it takes to make a plan
+  shift: ShiftOption = Length { duration: 8h },  // how long it takes to make a plan
   round: RoundOption?,  // round shifts' starts up to this, such as 30m (none by default)
   max_plan: SolCount = 3,  // the most sols that one plan can hold
   first_sol: PlannedSol = 1,  // the first sol to show
@@ -41,53 +42,6 @@ pub Options is cli.Cli {
 }
 
 type SomeHours = List<Hours> where it.size > 0, "has to be given at least once"
-
-// These two wrap a Duration so that their messages can suggest values that they accept.
-pub data ShiftTime { length: Duration }
-pub data RoundTime { length: Duration }
-
-type ShiftOption = ShiftTime
-  where is_whole_minutes(it.length), "has to be a whole number of minutes, from 1m"
-
-type RoundOption = RoundTime
-  where is_whole_minutes(it.length) and 60 % (it.length / 1m) == 0,
-    "has to be a whole number of minutes that divides an hour, such as 15m, 30m or 1h"
-
-fn is_whole_minutes(length: Duration) -> Bool { length >= 1m and length.micros() % 60_000_000 == 0 }
-
-pub ShiftTime is Shown {
-  fn text(self) -> Text { length_text(@length) }
-}
-
-pub ShiftTime is FromText {
-  misfit = "has to be a length of time, such as 8h or 7h30m"
-
-  fn read(text: Str) -> ShiftTime? { ShiftTime { length: try read_length(text) } }
-}
-
-pub RoundTime is Shown {
-  fn text(self) -> Text { length_text(@length) }
-}
-
-pub RoundTime is FromText {
-  misfit = "has to be a length of time, such as 15m, 30m or 1h"
-
-  fn read(text: Str) -> RoundTime? { RoundTime { length: try read_length(text) } }
-}
-
-fn length_text(length: Duration) -> Text {
-  if length.micros() % 1h.micros() == 0 { "{length / 1h}h" } else { time.format_duration(length) }
-}
-
-data JustLength { length: Duration }
-
-JustLength is cli.Cli
-
-// This goes through `cli`, since `time.parse_duration` would round 8h1ns down to a whole 8h.
-fn read_length(text: Str) -> Duration? {
-  read = cli.parse<JustLength>("solshift", ["--length={text}"]) catch _ { return none }
-  read.length
-}
 
 pub data TimeOption { seconds: TimeOfSol }
 
@@ -118,8 +72,8 @@ spec fn Options.describe(self, mission: Mission) -> Bool {
   mission.clock.is_set_to(@start, @sol_length)
     and mission.data_time.usual == @data_time.seconds
     and mission.deadline_time.usual == @deadline.seconds
-    and mission.staff.shift_minutes * 60_000_000 == @shift.length.micros()
-    and mission.staff.round_minutes * 60_000_000 == (@round?.length else 1m).micros()
+    and mission.staff.shift_minutes * 60_000_000 == @shift.duration.micros()
+    and mission.staff.round_minutes * 60_000_000 == (@round?.duration else 1m).micros()
     and mission.staff.periods == @hours.flat_map(written => written.periods)
     and identical(tzdata.load(@zone), some(mission.staff.zone))
     and mission.max_plan_sols.usual == @max_plan
@@ -151,8 +105,8 @@ pub fn Options.request(self, lines: [Line]) -> Request {
     periods: @hours.flat_map(written => written.periods),
     is_day_off: Varying(false),
     zone: tzdata.load(@zone) else fail Problem.unknown_zone,
-    shift_minutes: ShiftLength.of(@shift.length / 1m) else fail Problem.shift_too_long,
-    round_minutes: (@round?.length else 1m) / 1m,
+    shift_minutes: ShiftLength.of(@shift.duration / 1m) else fail Problem.shift_too_long,
+    round_minutes: (@round?.duration else 1m) / 1m,
   }
 
   var mission = Mission {
@@ -207,9 +161,9 @@ fn keeps_whole_minutes(place: Zone, from: DatedMinute, to: DatedMinute) -> Bool 
 // Repeats what the calendar assumes, so that a printed one can be checked.
 pub fn Options.heading(self) -> Text {
   sol_length = @sol_length.text().without_trailing_zeros()
-  shift = "{@shift.length / 1h}h{(@shift.length / 1m % 60).zero_pad(2)}m"
+  shift = "{@shift.duration / 1h}h{(@shift.duration / 1m % 60).zero_pad(2)}m"
   hours = @hours.map(written => "{written}").join(" and ")
-  step = @round.map(round => (round.length / 1m).with_noun("minute", "minutes"))
+  step = @round.map(round => (round.duration / 1m).with_noun("minute", "minutes"))
   rounding = if step is some(minutes) { "Starts are rounded up to {minutes}.\n" } else { "" }
   source = if @exceptions is some(file) { "Exceptions come from {file.text()}.\n" } else { "" }
   """
