@@ -5,6 +5,7 @@ import ./calendar { Calendar }
 import ./exceptions { BadLine }
 import ./layout
 import ./options { Options, Problem }
+import ./zones { BadZone }
 
 // With no file, there are no exceptions, just as with an empty one.
 fn contents_of(file: cli.File?) -> List<u8> {
@@ -39,6 +40,7 @@ fn main() -> u8 {
   request = given.request(exceptions.read(contents)) catch e {
     return match e {
       Problem(problem) => cli.report(cli.invalid("solshift", problem.message))
+      BadZone(bad) => cli.report(cli.invalid("solshift", bad.message))
       BadLine(bad) => io.report(2, "solshift: --except, line {bad.number}: {bad.mistake.message}")
     }
   }

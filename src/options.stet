@@ -2,7 +2,6 @@
 import cli
 import time
 import tzdata
-import zone { Zone }
 import ./calendar { Sols, horizon }
 import ./clock_face
 import ./exceptions { Line, has_just }
@@ -12,6 +11,7 @@ import ./mars { Clock, MarsTime, SolLength, TimeOfSol }
 import ./mission { Mission, PlannedSol, SolCount }
 import ./staff { DatedMinute, ShiftLength, Staff, first_minute, last_minute, moment }
 import ./varying { Range, Varying }
+import ./zones { is_whole_minutes_from_utc }
 
 // Fits Earth planning shifts between a lander's data arrivals and its command deadlines.
 pub data Options {
@@ -58,11 +58,8 @@ pub TimeOption is FromText {
 }
 
 pub table Problem | message: LogLine {
-  unknown_zone    | "--zone has to be a time zone's name, such as America/Los_Angeles or UTC"
-  unclear_zone    | "--zone doesn't say whether the staff have summer time, so give a place's name, such as America/New_York, America/Denver or America/Phoenix"
   shift_too_long  | "--shift is longer than any calendar"
   out_of_dates    | "the mission has to fit between 0000-01-02 and 9999-12-30, with --max-plan sols to spare"
-  odd_offset      | "--zone isn't a whole number of minutes from UTC throughout the mission"
 }
 
 pub data Request { mission: Mission, sols: Sols }
@@ -98,13 +95,10 @@ pub fn Options.request(self, lines: [Line]) -> Request {
     every minute in begins..=ends { is_whole_minutes_from_utc(mission.staff.zone, minute) }
   }
 
-  // IANA's zones of these names have no summer time, though most places that go by them do.
-  if @zone == "EST" or @zone == "MST" { fail Problem.unclear_zone }
-
   staff = Staff {
     periods: @hours.flat_map(written => written.periods),
     is_day_off: Varying(false),
-    zone: tzdata.load(@zone) else fail Problem.unknown_zone,
+    zone: zones.load(@zone),
     shift_minutes: ShiftLength.of(@shift.duration / 1m) else fail Problem.shift_too_long,
     round_minutes: (@round?.duration else 1m) / 1m,
   }
@@ -131,31 +125,7 @@ fn check_dates(mission: Mission, sols: Sols) {
 
   // A day's margin leaves room for any zone's offset.
   if begins < first_minute + 24 * 60 or ends > last_minute - 24 * 60 { fail Problem.out_of_dates }
-  if not keeps_whole_minutes(mission.staff.zone, begins, ends) { fail Problem.odd_offset }
-}
-
-spec fn is_whole_minutes_from_utc(place: Zone, minute: DatedMinute) -> Bool {
-  place.offset_at(moment(minute)).seconds % 60 == 0
-}
-
-// Shifts are in whole minutes of UTC, which have to be whole minutes on the staff's clock too. That
-// has been true everywhere since 1972.
-fn keeps_whole_minutes(place: Zone, from: DatedMinute, to: DatedMinute) -> Bool {
-  claim if result {
-    every minute in from..=to { is_whole_minutes_from_utc(place, minute) }
-  }
-
-  var now = moment(from)
-  while now <= moment(to) {
-    invariant every minute in from..=to {
-      if moment(minute) < now { is_whole_minutes_from_utc(place, minute) }
-    }
-
-    if place.offset_at(now).seconds % 60 != 0 or now.seconds() % 60 != 0 { return false }
-    now = place.next_change(now) else break
-  }
-
-  true
+  zones.check_offsets(mission.staff.zone, begins, ends)
 }
 
 // Repeats what the calendar assumes, so that a printed one can be checked.

@@ -2,7 +2,7 @@
 import tzdata
 import server/scenarios
 import /src/helpers { instant }
-import /src/main { calendar_of, refused, solshift, weekdays, with_tool }
+import /src/main { calendar_of, refused, solshift, weekdays, with_exceptions, with_tool }
 
 // Returns the zones that have no summer time, though a place that has it goes by their name for
 // part of the year.
@@ -62,6 +62,21 @@ test "a zone is refused if it's an odd number of seconds from UTC in any part of
     expect solshift("{lagos} --sols 5").exit_code == 0
     expect solshift("{lagos} --sols 15") == odd
     expect solshift("{lagos} --sols 5 --max-plan 10") == odd
+  })
+}
+
+test "a zone's name is judged before the shift and the exceptions, and its offsets after"
+    with scenarios {
+  with_tool(() => {
+    for name in ["EST", "Mars/Gale"] {
+      expect with_exceptions("off", "--zone {name} --shift 20000y") == solshift("--zone {name}")
+    }
+
+    odd_zone = "--start 1971-12-02T00:00:00Z --zone Africa/Monrovia"
+    expect with_exceptions("off", odd_zone) == with_exceptions("off")
+    for mistake in ["--shift 20000y", "--sols 4000000"] {
+      expect solshift("{odd_zone} {mistake}") == solshift(mistake)
+    }
   })
 }
 
