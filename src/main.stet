@@ -3,8 +3,10 @@ import cli
 import io
 import ./calendar { Calendar }
 import ./exceptions { BadLine }
+import ./heading
 import ./layout
-import ./options { Options, Problem }
+import ./options { Options }
+import ./request { Problem, Request }
 import ./zones { BadZone }
 
 // With no file, there are no exceptions, just as with an empty one.
@@ -23,9 +25,9 @@ fn main() -> u8 {
     any cli.read<Options>(_, _, _, _, _) returned read {
       any contents_of(file) returned contents {
         identical(file, read.exceptions)
-          and read.request(exceptions.read(contents)) returns asked
+          and Request(read, exceptions.read(contents)) returns asked
           and io.printed()
-            == read.heading()
+            == heading.text(read)
               + "\n"
               + layout.text(asked.mission, Calendar(asked.mission, asked.sols))
       }
@@ -37,7 +39,7 @@ fn main() -> u8 {
     return io.report(2, "solshift: --except can't be read: {e}")
   }
 
-  request = given.request(exceptions.read(contents)) catch e {
+  request = Request(given, exceptions.read(contents)) catch e {
     return match e {
       Problem(problem) => cli.report(cli.invalid("solshift", problem.message))
       BadZone(bad) => cli.report(cli.invalid("solshift", bad.message))
@@ -46,7 +48,7 @@ fn main() -> u8 {
   }
 
   io.with_stdout(add => {
-    add("{given.heading()}\n")
+    add("{heading.text(given)}\n")
     add(layout.text(request.mission, Calendar(request.mission, request.sols)))
   }) catch e {
     return io.report(1, "solshift: the calendar is incomplete: {e}")
