@@ -81,12 +81,17 @@ fn choose_shift(mission: Mission, sol: PlannedSol, earliest: Shift) -> Shift {
   claim is_in_time(mission, sol, result) and earliest.start <= result.start
   claim is_chosen(mission, sol, earliest, result)
 
-  // If the sol's own data comes in time, it's worth waiting for.
+  // If the earliest shift already has the sol's own data, there's no need to search again.
   if mission.window_opens(sol) is some(opens) and opens <= earliest.start { return earliest }
+
+  // If that data comes later, but still in time, it's worth waiting for.
   if mission.on_time_shift(sol) is some(shift) { return shift }
+
+  // This sol is late or has no data. As a rule it doesn't wait for newer data, since waiting can
+  // leave a later sol uncovered.
   if sol == 1 or mission.deadline_for(sol - 1) is not none { return earliest }
 
-  // After a cancelled deadline, the earliest shift's data could be weeks old. So a late sol waits
+  // But after a cancelled deadline, the earliest shift's data could be weeks old. So then it waits
   // for the newest data that any shift can have.
   closes = mission.window_closes(sol) else panic("a sol that gets a plan has a deadline")
   latest = mission.staff.latest_start(earliest.start, closes)
@@ -103,7 +108,10 @@ fn round_shift(mission: Mission, sol: PlannedSol, chosen: Shift) -> Shift {
   proved require is_in_time(mission, sol, chosen)
   claim is_in_time(mission, sol, result) and is_rounded(mission, sol, chosen, result)
 
+  // A run without `--round` has a step of one minute, which makes every start round. The two
+  // searches below would only find the same shift again, so this saves their time.
   if mission.staff.round_minutes == 1 { return chosen }
+
   length = mission.staff.shift_minutes
   closes = mission.window_closes(sol) else panic("a sol that gets a plan has a deadline")
   start = mission.staff.next_round_time(chosen.start, closes - length + 1) else return chosen
@@ -142,64 +150,83 @@ fn next_upload(mission: Mission, previous: Plan?, from: Int, through: PlannedSol
   Upload { sol, plan }
 }
 
-// Groups sols 1 to `through`, in order.
+// Groups sols 1 to `through`, in order. The rules' numbers are those in NOTES.md.
 pub fn schedule(mission: Mission, through: PlannedSol) -> List<Group> {
+  // Every sol is in exactly one group, and the groups run in order from 1 to `through` (rule 5).
   claim every sol in 1..=through { times_listed(result, sol) == 1 }
-  claim every group in result {
-    is_sound(mission, group) and skips_no_on_time_sol(mission, group)
-  }
+  claim are_consecutive(result) and result.last()?.last == through
 
-  claim every group in result { holds_its_own_sols(mission, group) }
-  claim are_consecutive(result) and shifts_are_apart(result)
-  claim result.last()?.last == through
-  claim data_gets_newer(result) and no_plan_is_missed(mission, result)
+  // Each plan is the best for its first sol, so its shift can be worked and is rounded properly
+  // (rules 2, 3 and 8). It holds no more sols than its limit.
+  claim every group in result { is_sound(mission, group) }
 
-  // No sol is left uncovered while the plan before it has room.
+  // Each plan follows all those before it, with a later shift and newer data (rule 4).
+  claim shifts_are_apart(result) and data_gets_newer(result)
+
+  // A sol begins a plan whenever one could follow the last (rule 6).
+  claim no_plan_is_missed(mission, result)
+
+  // That excuses a sol if the last plan is in its way. This adds that a sol whose data comes in
+  // time never needs the excuse, so each that's marked `ok` begins a plan (rule 6).
+  claim every group in result { skips_no_on_time_sol(mission, group) }
+
+  // No sol is left uncovered while the plan before it has room (rule 6).
   claim every at in 1..result.size {
     if result[at].plan is none { is_full_plan(mission, result[at - 1]) }
   }
+
+  // Each sol is where `plan_for` puts it. That doesn't depend on `through`, so a sol has the same
+  // plan whichever sols are shown.
+  claim every group in result { holds_its_own_sols(mission, group) }
 
   var groups = List<Group>(), ungrouped = 1
   var next = next_upload(mission, none, 1, through)
   proof no_upload_between(mission, 0, upload_sol(next, through))
   spec var previous = 0  // The first sol of the last plan, or 0 before there's one.
   while next is some(upload) {
+    // The groups hold each sol before `ungrouped` once, and stop short of the next upload (rule 5).
     invariant 1 <= ungrouped <= upload_sol(next, through) <= through + 1
+    invariant are_consecutive(groups) and ungrouped == (groups.last()?.last else 0) + 1
     invariant every sol in 1..=through {
       times_listed(groups, sol) == if sol < ungrouped { 1 } else { 0 }
     }
 
-    invariant if next is some(coming) {
-      is_best_plan(mission, last_plan(mission, previous), coming.sol, coming.plan)
-    }
-
-    invariant every sol in ungrouped..upload_sol(next, through) { not mission.has_time_for(sol) }
-    invariant are_consecutive(groups) and ungrouped == (groups.last()?.last else 0) + 1
-    invariant if next is some(coming) {
-      every group in groups { ends_by(group, coming.plan.shift.start) }
-    }
-
-    invariant if ungrouped < upload_sol(next, through) and groups.last() is some(group) {
-      is_full_plan(mission, group)
-    }
-
+    // The last group has the plan that went up on `previous`, and the rules put up no other until
+    // the next upload. This lets the invariants below speak of `last_plan` in place of the list.
     invariant 0 <= previous < ungrouped
-
-    // Until the next upload, the rules' last plan is the one that went up on `previous`.
+    invariant groups.last()?.plan == last_plan(mission, previous)
     invariant every sol in previous..upload_sol(next, through) {
       last_upload(mission, sol) == previous
         and last_plan(mission, sol) == last_plan(mission, previous)
     }
 
-    invariant every sol in ungrouped..upload_sol(next, through) { plan_for(mission, sol) is none }
+    // The next plan is the best that can follow that one (rules 2, 3 and 8).
+    invariant if next is some(coming) {
+      is_best_plan(mission, last_plan(mission, previous), coming.sol, coming.plan)
+    }
+
+    // It follows every earlier plan too, so adding it keeps them in order (rule 4).
+    invariant data_gets_newer(groups)
+    invariant if next is some(coming) {
+      every group in groups { ends_by(group, coming.plan.shift.start) }
+    }
+
     invariant if next is some(coming) {
       every group in groups { has_data_before(group, coming.plan.data_sol) }
     }
 
-    invariant data_gets_newer(groups) and no_plan_is_missed(mission, groups)
-    invariant groups.last()?.plan == last_plan(mission, previous)
+    // No sol that has been passed over could have begun a plan, and none is on time (rule 6).
+    invariant no_plan_is_missed(mission, groups)
+    invariant every sol in ungrouped..upload_sol(next, through) { not mission.has_time_for(sol) }
     invariant every sol in ungrouped..upload_sol(next, through) {
       not can_plan(mission, last_plan(mission, previous), sol)
+    }
+
+    // Any sols that are left before the next upload didn't fit in the last plan (rule 6), so
+    // `plan_for` leaves them uncovered too.
+    invariant every sol in ungrouped..upload_sol(next, through) { plan_for(mission, sol) is none }
+    invariant if ungrouped < upload_sol(next, through) and groups.last() is some(group) {
+      is_full_plan(mission, group)
     }
 
     // The plan in hand is the best that can be made, so the rules put it up on this sol too.
