@@ -189,4 +189,16 @@ proof fn no_upload_between(mission: Mission, previous: Sol, until: Int) {
     last_upload(mission, sol) == previous
       and last_plan(mission, sol) == last_plan(mission, previous)
   }
+
+  // This goes a sol at a time. The prover can do without it, but only after a long search.
+  if previous + 1 < until {
+    no_upload_between(mission, previous, until - 1)
+    no_upload_on(mission, until - 1)
+  }
+}
+
+proof fn no_upload_on(mission: Mission, sol: PlannedSol) {
+  require not can_plan(mission, last_plan(mission, sol - 1), sol)
+  claim last_upload(mission, sol) == last_upload(mission, sol - 1)
+  claim last_plan(mission, sol) == last_plan(mission, sol - 1)
 }
