@@ -197,15 +197,15 @@ def shift_finder(mission, last_sol):
 
 
 def plan_by_the_rules(mission):
-    """Follows README.md's rules. Returns the sols not on time, and each plan's start and sols."""
+    """Follows README.md's rules. Returns the sols on time, and each plan's start and sols."""
     last_sol = max(sol + mission.room(sol) for sol in range(1, mission.first_sol + mission.sols + 1))
-    find, late, plans = shift_finder(mission, last_sol), set(), []
+    find, on_time, plans = shift_finder(mission, last_sol), set(), []
     last_data, last_end = -1, -math.inf
     for sol in range(1, last_sol + 1):
         opens, closes = mission.window(sol)
         start = None if opens is None else find(opens, closes)
-        if start is None:
-            late.add(sol)
+        if start is not None:
+            on_time.add(sol)
         if start is None and closes is not None:
             # The earliest shift after each arrival that's new enough, from the newest to the oldest.
             starts = [find(max(arrival, last_end), closes)
@@ -223,7 +223,38 @@ def plan_by_the_rules(mission):
             last_end = start + mission.shift
         elif plans and len(plans[-1][1]) < mission.room(plans[-1][1][0]):
             plans[-1][1].append(sol)
-    return late, plans
+    return on_time, plans
+
+
+def runs_of(sols):
+    runs = []
+    for sol in sols:
+        if not runs or runs[-1][-1] != sol - 1:
+            runs.append([])
+        runs[-1].append(sol)
+    return runs
+
+
+class Expected:
+    """What the rules say of the sols that are shown. A plan is its start and a list of its sols."""
+
+    def __init__(self, mission):
+        self.shown = range(mission.first_sol, mission.first_sol + mission.sols)
+        self.on_time, all_plans = plan_by_the_rules(mission)
+        self.plans = [(start, sols) for start, sols in all_plans
+                      if any(sol in self.shown for sol in sols)]
+        self.plan_of = {sol: sols for _, sols in self.plans for sol in sols}
+        self.together = [sols for _, sols in self.plans if len(sols) > 1]
+        self.uncovered = runs_of(sol for sol in self.shown if sol not in self.plan_of)
+        self.not_rounded = [sols for start, sols in self.plans
+                            if mission.round_to and mission.next_round_time(start) != start]
+
+        beginnings = {sols[0] for _, sols in all_plans}
+        max_plan = sorted([*range(line.first, line.last + 1)]
+                          for line in mission.lines if line.kind == "max-plan")
+        self.all_unused_max_plan = [sols for sols in max_plan if beginnings.isdisjoint(sols)]
+        self.unused_max_plan = [sols for sols in self.all_unused_max_plan
+                                if sols[-1] <= self.shown[-1]]
 
 
 def warning(label, entries):
@@ -254,100 +285,33 @@ def check_no_harm(mission, calendar, plans, summary):
     assert [line for line in summary if line.startswith("Not rounded")] == warning("Not rounded", odd)
 
 
-def window_texts(mission, sol, is_late):
+def window_texts(mission, sol, is_on_time):
     opens, closes = mission.window(sol)
     if closes is None:
         return "-", "none", "-"
     if opens is None:
         return "none", mission.earth(closes), "NONE"
-    return mission.earth(opens), mission.earth(closes), "LATE" if is_late else "ok"
+    return mission.earth(opens), mission.earth(closes), "ok" if is_on_time else "LATE"
 
 
-def check_rules(mission, calendar, plans, summary, seen):
+def check_rules(mission, expected, calendar, plans, summary):
     """Checks that the text is what the rules give, so no sol is late or uncovered needlessly."""
-    shown = range(mission.first_sol, mission.first_sol + mission.sols)
-    late, all_plans = plan_by_the_rules(mission)
-    wanted = [(start, sols) for start, sols in all_plans if any(sol in shown for sol in sols)]
     assert [row[:3] for row in plans] == [
         [name_of(sols), f"sol {mission.newest_data(start)}", mission.earth(start)]
-        for start, sols in wanted
+        for start, sols in expected.plans
     ]
-
-    names = {sol: name_of(sols) for _, sols in wanted for sol in sols}
     assert calendar == [
         [str(sol), mission.earth(math.floor(mission.exact(sol, 0))),
-         *window_texts(mission, sol, sol in late), names.get(sol, "UNCOVERED")]
-        for sol in shown
+         *window_texts(mission, sol, sol in expected.on_time),
+         name_of(expected.plan_of[sol]) if sol in expected.plan_of else "UNCOVERED"]
+        for sol in expected.shown
     ]
-
-    runs = []
-    for sol in shown:
-        if sol not in names:
-            if not runs or runs[-1][-1] != sol - 1:
-                runs.append([])
-            runs[-1].append(sol)
-    together = [sols for _, sols in wanted if len(sols) > 1]
-    not_rounded = [name_of(sols) for start, sols in wanted
-                   if mission.round_to and mission.next_round_time(start) != start]
-    beginnings = {sols[0] for _, sols in all_plans}
-    idle = sorted([*range(line.first, line.last + 1)] for line in mission.lines
-                  if line.kind == "max-plan" and beginnings.isdisjoint(range(line.first, line.last + 1)))
-    unused = [sols for sols in idle if sols[-1] <= shown[-1]]
     assert summary == [
-        "Planned together: " + (", ".join(map(name_of, together)) or "none"),
-        "Uncovered: " + (", ".join(map(name_of, runs)) or "none"),
-        *warning("Not rounded", not_rounded),
-        *warning("Unused max-plan", [*map(name_of, unused)]),
+        "Planned together: " + (", ".join(map(name_of, expected.together)) or "none"),
+        "Uncovered: " + (", ".join(map(name_of, expected.uncovered)) or "none"),
+        *warning("Not rounded", [*map(name_of, expected.not_rounded)]),
+        *warning("Unused max-plan", [*map(name_of, expected.unused_max_plan)]),
     ]
-
-    # Each late sol's plan, after the one before it.
-    pairs = [(before, plan) for before, plan in zip(wanted, wanted[1:]) if plan[1][0] in late]
-    kinds = {
-        "on time": any(sol not in late for sol in shown),
-        "a plan from older data": any(sols[0] in late for _, sols in wanted),
-        "a plan from data that came before the last plan was due": any(
-            mission.arrival(mission.newest_data(start)) < mission.due(earlier_sols[0])
-            for (_, earlier_sols), (start, _) in pairs),
-        "a late sol's shift that starts as the last one ends": any(
-            start == earlier_start + mission.shift for (earlier_start, _), (start, _) in pairs),
-        "a plan that begins before the first sol": any(sols[0] < shown[0] for sols in together),
-        "a plan that ends after the last sol": any(sols[-1] > shown[-1] for sols in together),
-        "uncovered between plans": bool(runs and wanted),
-        "no plan": not wanted,
-        "a late sol 1, planned from sol 0's early data":
-            mission.data < mission.deadline and 1 in late and 1 in names,
-    }
-    if mission.lines:
-        kinds = {
-            "a plan for a sol with no data": any(
-                mission.window(sols[0])[0] is None for _, sols in wanted),
-            "a late sol's plan after a cancelled deadline": any(
-                mission.due(sols[0] - 1) is None for _, (_, sols) in pairs),
-            "a sol's own data from before a cancelled deadline": any(
-                sols[0] not in late and mission.newest_data(start) < sols[0] - 1
-                for start, sols in wanted),
-            "an uncovered sol with no deadline": any(
-                mission.due(sol) is None for run in runs for sol in run),
-            "a plan that reaches further than --max-plan could": any(
-                sols[-1] >= shown[-1] + mission.max_plan for sols in together),
-            "an unused max-plan line before the sols shown": any(
-                sols[-1] < shown[0] for sols in unused),
-            "an unused max-plan line of several sols": any(len(sols) > 1 for sols in unused),
-            "unused max-plan lines that touch": any(
-                one[-1] + 1 == other[0] for one, other in zip(unused, unused[1:])),
-            "an unused max-plan line that ends too late to list": len(unused) < len(idle),
-        }
-    if mission.round_to:
-        # For each start that isn't round, whether the next round time would miss the deadline.
-        would_miss = [later + mission.shift > mission.due(sols[0]) for start, sols in wanted
-                      if (later := mission.next_round_time(start)) != start]
-        kinds = {
-            "a round start": len(would_miss) < len(wanted),
-            "a start that's kept for its deadline": any(would_miss),
-            "a start that's kept for the permitted hours": not all(would_miss),
-        }
-    for kind, is_here in kinds.items():
-        seen[kind] += is_here
 
 
 def run(mission):
@@ -377,15 +341,29 @@ def check_past_is_kept(mission, plans):
     assert due_before(plans) == due_before(plans_without)
 
 
-def check(mission, seen):
+def check(mission, expected):
     calendar, plans, summary = run(mission)
     try:
         check_no_harm(mission, calendar, plans, summary)
-        check_rules(mission, calendar, plans, summary, seen)
+        check_rules(mission, expected, calendar, plans, summary)
         if mission.lines:
             check_past_is_kept(mission, plans)
     except AssertionError as error:
         raise AssertionError(f"with {mission.options()} {[*map(str, mission.lines)]}") from error
+
+
+def check_all(missions, kinds_in):
+    """Checks each mission, and that at least ten of them reach each kind of case.
+
+    `kinds_in` says, of each kind by its name, whether a mission has such a case.
+    """
+    seen = Counter()
+    for mission in missions:
+        expected = Expected(mission)
+        check(mission, expected)
+        for kind, is_here in kinds_in(mission, expected).items():
+            seen[kind] += is_here
+    assert min(seen.values()) >= 10, seen
 
 
 def random_mission(rng):
@@ -447,21 +425,91 @@ def with_random_rounding(mission, rng):
     return replace(mission, round_to=rng.choice([1, 2, 3, 4, 5, 6, 10, 12] + [15, 20, 30, 60] * 4))
 
 
-def main():
-    seen, rng = Counter(), random.Random(1)
-    check(Mission("2012-08-05T13:49:59Z", "America/Los_Angeles", [Hours(0, 3, 7 * 60, 20 * 60)],
-                  first_sol=4000, sols=400), seen)
-    check(Mission("2021-02-18T04:24:16Z", "Europe/Berlin", [Hours(0, 6, 22 * 60, 5 * 60)],
-                  first_sol=1, sols=400), seen)
-    for _ in range(300):
-        check(random_mission(rng), seen)
-    for _ in range(300):
-        check(with_random_exceptions(random_mission(rng), rng), seen)
-    for _ in range(300):
-        check(with_random_rounding(random_mission(rng), rng), seen)
-
-    # The missions have to keep reaching each kind of case.
-    assert min(seen.values()) >= 10, seen
+def all_missions():
+    """Returns the same 902 missions each time."""
+    rng = random.Random(1)
+    return [
+        Mission("2012-08-05T13:49:59Z", "America/Los_Angeles", [Hours(0, 3, 7 * 60, 20 * 60)],
+                first_sol=4000, sols=400),
+        Mission("2021-02-18T04:24:16Z", "Europe/Berlin", [Hours(0, 6, 22 * 60, 5 * 60)],
+                first_sol=1, sols=400),
+        *(random_mission(rng) for _ in range(300)),
+        *(with_random_exceptions(random_mission(rng), rng) for _ in range(300)),
+        *(with_random_rounding(random_mission(rng), rng) for _ in range(300)),
+    ]
 
 
-main()
+def missions_about(subject):
+    """A mission has just one subject, and only counts toward that subject's kinds of case.
+
+    Otherwise days off, say, could hide that no plain mission has an uncovered sol any more.
+    """
+    def subject_of(mission):
+        return "rounding" if mission.round_to else "exceptions" if mission.lines else "plain"
+
+    return [mission for mission in all_missions() if subject_of(mission) == subject]
+
+
+def plain_kinds(mission, expected):
+    shown, plans, on_time = expected.shown, expected.plans, expected.on_time
+
+    # Each late sol's plan, after the one before it.
+    pairs = [(before, plan) for before, plan in zip(plans, plans[1:]) if plan[1][0] not in on_time]
+    return {
+        "on time": any(sol in on_time for sol in shown),
+        "a plan from older data": any(sols[0] not in on_time for _, sols in plans),
+        "a plan from data that came before the last plan was due": any(
+            mission.arrival(mission.newest_data(start)) < mission.due(earlier_sols[0])
+            for (_, earlier_sols), (start, _) in pairs),
+        "a late sol's shift that starts as the last one ends": any(
+            start == earlier_start + mission.shift for (earlier_start, _), (start, _) in pairs),
+        "a plan that begins before the first sol": any(
+            sols[0] < shown[0] for sols in expected.together),
+        "a plan that ends after the last sol": any(
+            sols[-1] > shown[-1] for sols in expected.together),
+        "uncovered between plans": bool(expected.uncovered and plans),
+        "no plan": not plans,
+        "a late sol 1, planned from sol 0's early data":
+            mission.data < mission.deadline and 1 not in on_time and 1 in expected.plan_of,
+    }
+
+
+def exception_kinds(mission, expected):
+    shown, plans, on_time = expected.shown, expected.plans, expected.on_time
+    unused = expected.unused_max_plan
+    return {
+        "a plan for a sol with no data": any(
+            mission.window(sols[0])[0] is None for _, sols in plans),
+        "a plan that waits for newer data, after a cancelled deadline": any(
+            sols[0] not in on_time and mission.due(sols[0] - 1) is None for _, sols in plans[1:]),
+        "a sol's own data from before a cancelled deadline": any(
+            sols[0] in on_time and mission.newest_data(start) < sols[0] - 1
+            for start, sols in plans),
+        "an uncovered sol with no deadline": any(
+            mission.due(sol) is None for run in expected.uncovered for sol in run),
+        "a plan that reaches further than --max-plan could": any(
+            sols[-1] >= shown[-1] + mission.max_plan for sols in expected.together),
+        "an unused max-plan line before the sols shown": any(
+            sols[-1] < shown[0] for sols in unused),
+        "an unused max-plan line of several sols": any(len(sols) > 1 for sols in unused),
+        "unused max-plan lines that touch": any(
+            one[-1] + 1 == other[0] for one, other in zip(unused, unused[1:])),
+        "an unused max-plan line that ends too late to list":
+            len(unused) < len(expected.all_unused_max_plan),
+    }
+
+
+def rounding_kinds(mission, expected):
+    # For each start that isn't round, whether the next round time would miss the deadline.
+    would_miss = [later + mission.shift > mission.due(sols[0]) for start, sols in expected.plans
+                  if (later := mission.next_round_time(start)) != start]
+    return {
+        "a round start": len(would_miss) < len(expected.plans),
+        "a start that's kept for its deadline": any(would_miss),
+        "a start that's kept for the permitted hours": not all(would_miss),
+    }
+
+
+check_all(missions_about("plain"), plain_kinds)
+check_all(missions_about("exceptions"), exception_kinds)
+check_all(missions_about("rounding"), rounding_kinds)
