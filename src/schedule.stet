@@ -191,10 +191,12 @@ pub fn schedule(mission: Mission, through: PlannedSol) -> List<Group> {
       times_listed(groups, sol) == if sol < ungrouped { 1 } else { 0 }
     }
 
-    // The last group has the plan that went up on `previous`, and the rules put up no other until
-    // the next upload. This lets the invariants below speak of `last_plan` in place of the list.
+    // The last group has the plan that went up on `previous`. This lets the invariants below speak
+    // of `last_plan` in place of the list.
     invariant 0 <= previous < ungrouped
     invariant groups.last()?.plan == last_plan(mission, previous)
+
+    // The rules put up no other plan until the next upload.
     invariant every sol in previous..upload_sol(next, through) {
       last_upload(mission, sol) == previous
         and last_plan(mission, sol) == last_plan(mission, previous)

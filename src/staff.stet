@@ -148,8 +148,10 @@ pub fn Staff.latest_start(self, known: DatedMinute, by: DatedMinute) -> DatedMin
 
   var latest = known, too_late = by - @shift_minutes + 1
   while latest + 1 < too_late {
-    // A shift can start at `latest`, and none can from `too_late` on.
+    // A shift can start at `latest`.
     invariant known <= latest < too_late <= by - @shift_minutes + 1 and @may_start(latest)
+
+    // None can from `too_late` on.
     invariant every start in too_late..=by - @shift_minutes { not @may_start(start) }
 
     middle = latest + (too_late - latest) / 2
