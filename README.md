@@ -189,7 +189,7 @@ exits with 0.
 
 These four things are proved.
 
-- **Every shift can be worked.** Each minute of it is in the permitted hours, and not on a day off, by
+- **Every shift keeps to the permitted hours.** Each minute of it is in them, and not on a day off, by
   the staff's clock. It has the full length, rounded or not, and no two shifts overlap.
 - **Every shift has its data, and meets its deadline.** None starts before the exact arrival of its
   data, or ends after the exact deadline of its plan's first sol. None uses lost data, or is worked for
